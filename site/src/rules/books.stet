@@ -1,0 +1,19 @@
+// The books that the shop knows of.
+import json { Json }
+
+pub type BookId = distinct Int
+
+pub table Shelf | label: Str {
+  comfort       | "Comfort reads"
+  crime         | "Crime"
+  history       | "Historical"
+  classics      | "Classics"
+  literary      | "Literary"
+  fantasy       | "Fantasy"
+  science       | "Science fiction"
+  nonfiction    | "Nonfiction"
+  other         | "Other"
+}
+
+// The note is the bookseller's line about the book, and may be empty.
+pub data Book is Json { key id: BookId, title: Text, author: Text, shelf: Shelf, note: Text = "" }
