@@ -1,0 +1,159 @@
+// Works out which books are linked. A Links is all that the customer's side of the page is told
+// of the cards, so it holds only counts, and none of those is about fewer than several readers.
+import ./books { BookId }
+import ./regulars { Card, Taste, gather }
+import ./strength { Overlap, Strength, strength_of }
+
+// How many different readers it takes to link two books.
+pub const several = 3
+
+// In a smaller shop, calling a book a bestseller would say too much about each reader.
+const fewest_for_bestsellers = 20
+
+// What's known about going from one book to another.
+pub type Link {
+  pub readonly readers: Int,  // They loved both.
+  pub readonly put_off: Int,  // They loved the first and gave up on the second, if several did.
+  pub readonly strength: Strength,
+}
+  claim @readers >= several
+  claim @put_off == 0 or @put_off >= several
+
+pub type Links {
+  by_book: Map<BookId, Map<BookId, Link>>,
+  bestsellers: Set<BookId>,
+  pub readonly regulars: Int,
+}
+
+pub fn Links.between(self, from: BookId, to: BookId) -> Link? { (try @by_book.get(from)).get(to) }
+
+// The books that are one step from this one. They're sorted, so as not to echo a card's order.
+pub fn Links.neighbors(self, from: BookId) -> List<BookId> {
+  claim every to: BookId { result.has(to) == (@between(from, to) is not none) }
+
+  (@by_book.get(from) else return []).keys().sorted()
+}
+
+pub fn Links.is_linked(self, book: BookId) -> Bool {
+  not (@by_book.get(book) else return false).is_empty()
+}
+
+// Whether a third of the regulars loved it.
+pub fn Links.is_bestseller(self, book: BookId) -> Bool { @bestsellers.has(book) }
+
+pub spec fn loved_both(tastes: [Taste], first: BookId, second: BookId) -> Int {
+  tastes.count(taste => taste.loved.has(first) and taste.loved.has(second))
+}
+
+// Two books are linked just when several readers loved both, and the link has their exact number.
+pub spec fn is_right(link: Link?, tastes: [Taste], from: BookId, to: BookId) -> Bool {
+  match link {
+    some(found) => from != to and found.readers == loved_both(tastes, from, to)
+    none => from == to or loved_both(tastes, from, to) < 3
+  }
+}
+
+pub fn Links.new(cards: [Card]) -> Links {
+  claim every from: BookId {
+    every to: BookId {
+      is_right(result.between(from, to), gather(cards).values(), from, to)
+    }
+  }
+
+  tastes = gather(cards).values()
+  fans = count_fans(tastes)
+  var by_book = Map<BookId, Map<BookId, Link>>()
+  for book, _ in fans {
+    invariant every from: BookId {
+      by_book.has(from) == (fans.has(from) and not _rest.has(from))
+    }
+
+    invariant every from, links in by_book {
+      every to: BookId { is_right(links.get(to), tastes, from, to) }
+    }
+
+    by_book[book] = links_from(book, tastes, fans)
+  }
+
+  prove every from: BookId {
+    every to: BookId { fans.has(from) or loved_both(tastes, from, to) == 0 }
+  } by {
+    shared_fans_are_admirers(tastes, from, to)
+  }
+
+  Links { by_book, bestsellers: find_bestsellers(fans, tastes.size), regulars: tastes.size }
+}
+
+// The harm to rule out is a figure so small that it points at someone.
+pub proof fn no_count_singles_out_one_or_two_readers(link: Link) {
+  claim link.readers > 2 and link.put_off != 1 and link.put_off != 2
+}
+
+// Returns how many of these readers loved each book, if any did.
+fn count_fans(tastes: [Taste]) -> Map<BookId, Int> {
+  claim every book: BookId {
+    (result.get(book) else 0) == tastes.count(it => it.loved.has(book))
+  }
+
+  var fans = Map<BookId, Int>()
+  for taste in tastes {
+    for book in taste.loved { fans.get_or_insert(book, 0) += 1 }
+  }
+
+  fans
+}
+
+fn links_from(from: BookId, tastes: [Taste], fans: Map<BookId, Int>) -> Map<BookId, Link> {
+  claim every to: BookId { is_right(result.get(to), tastes, from, to) }
+
+  admirers = tastes.filter(taste => taste.loved.has(from))
+  shared = count_fans(admirers)
+  prove every to: BookId { (shared.get(to) else 0) == loved_both(tastes, from, to) } by {
+    shared_fans_are_admirers(tastes, from, to)
+  }
+
+  var links = Map<BookId, Link>()
+  for to, readers in shared {
+    invariant every book: BookId {
+      if _rest.has(book) {
+        not links.has(book)
+      } else {
+        is_right(links.get(book), tastes, from, book)
+      }
+    }
+
+    if to == from or readers < several { continue }
+    put_off = count_put_off(admirers, to)
+    strength = strength_of(Overlap {
+      regulars: tastes.size,
+      loved_first: admirers.size,
+      loved_second: fans[to],
+      loved_both: readers,
+      put_off,
+    })
+
+    links[to] = Link { readers, put_off, strength }
+  }
+
+  links
+}
+
+proof fn shared_fans_are_admirers(tastes: [Taste], from: BookId, to: BookId) {
+  claim loved_both(tastes, from, to)
+    == tastes.filter(it => it.loved.has(from)).count(it => it.loved.has(to))
+  claim loved_both(tastes, from, to) <= tastes.count(it => it.loved.has(from))
+
+  if tastes.size > 0 {
+    shared_fans_are_admirers(tastes[..tastes.size - 1], from, to)
+  }
+}
+
+fn count_put_off(admirers: [Taste], book: BookId) -> Int {
+  count = admirers.count(taste => taste.abandoned(book))
+  if count >= several { count } else { 0 }
+}
+
+fn find_bestsellers(fans: Map<BookId, Int>, regulars: Int) -> Set<BookId> {
+  if regulars < fewest_for_bestsellers { return Set() }
+  Set.of(fans.filter((_, count) => count * 3 >= regulars).keys())
+}
