@@ -1,0 +1,67 @@
+// Chooses where a customer might go next. The last book on their trail decides which books are
+// within a step, and the whole trail decides their order.
+import ./books { BookId }
+import ./links { Links }
+import ./steps { Step, is_supported, step_between }
+
+pub data Suggestion {
+  step: Step,
+  echoes: List<Step>,  // The book's links with the rest of the trail, latest first.
+  pull: Int,
+}
+
+pub fn suggest(links: Links, trail: [BookId], rejected: [BookId]) -> List<Suggestion> {
+  claim every it in result {
+    trail.last() == it.step.from
+      and is_supported(it.step, links)
+      and not rejected.has(it.step.to)
+      and not trail.has(it.step.to)
+  }
+
+  claim every it in result {
+    every echo in it.echoes { is_supported(echo, links) }
+  }
+
+  claim every i in 1..result.size { result[i - 1].pull >= result[i].pull }
+
+  here = trail.last() else return []
+  var found = List<Suggestion>()
+  for book in links.neighbors(here) {
+    if rejected.has(book) or trail.has(book) { continue }
+    found.push(Suggestion {
+      step: step_between(links, here, book) else panic("a neighbor is linked"),
+      echoes: echoes_of(links, trail[..trail.size - 1], book),
+      pull: pull_toward(links, trail, book),
+    })
+  }
+
+  found.sort_by(it => (-it.pull, links.is_bestseller(it.step.to), -it.step.link.readers))
+  found
+}
+
+fn echoes_of(links: Links, earlier: [BookId], book: BookId) -> List<Step> {
+  claim every echo in result { is_supported(echo, links) }
+
+  earlier.reversed().filter_map(from => step_between(links, from, book))
+}
+
+// Every book on the trail has a say. The latest counts for a half, the one before it for a third,
+// the one before that for a quarter, and so on.
+fn pull_toward(links: Links, trail: [BookId], book: BookId) -> Int {
+  var pull = 0
+  for i, from in trail {
+    link = links.between(from, book) else continue
+    pull += 1000 * link.strength / (trail.size - i + 1)
+  }
+
+  pull
+}
+
+// Returns the bestsellers that aren't among the first `shown` suggestions, though they have more
+// readers than one that is. The page owns up to these, so that its order doesn't look like a slip.
+pub fn passed_over(links: Links, all: [Suggestion], shown: Size) -> List<Step> {
+  if all.size <= shown { return [] }
+  fewest = all[..shown].map(it => it.step.link.readers).min() else return []
+  rest = all[shown..].map(it => it.step)
+  rest.filter(step => links.is_bestseller(step.to) and step.link.readers > fewest)
+}
