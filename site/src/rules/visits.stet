@@ -1,0 +1,85 @@
+// What one customer has told the page.
+import json { Json }
+import ./books { BookId }
+
+pub type Visit {
+  pub readonly trail: List<BookId> = [],
+  pub readonly rejected: List<BookId> = [],
+  pub readonly familiar: BookId? = none,  // Where their stepping stones start.
+  pub readonly daunting: BookId? = none,  // Where those lead.
+}
+  claim every book in @rejected {
+    not @trail.has(book) and @familiar != book and @daunting != book
+  }
+  claim every later, book in @trail {
+    every earlier in 0..later { @trail[earlier] != book }
+  }
+
+pub Visit is Json
+
+pub fn Visit.new() -> Visit { Visit {} }
+
+pub type Move =
+  | start(BookId)
+  | walk(from: BookId, to: BookId)
+  | go_back(BookId)
+  | clear_trail
+  | reject(BookId)
+  | reconsider(BookId)
+  | set_familiar(BookId)
+  | set_daunting(BookId)
+
+// Choosing a rejected book by name is a change of mind. Nothing else takes a rejection back.
+pub spec fn asks_for(move: Move, book: BookId) -> Bool {
+  match move {
+    :start(it) | :reconsider(it) | :set_familiar(it) | :set_daunting(it) => it == book
+    else => false
+  }
+}
+
+pub fn Visit.make(edit self, move: Move) {
+  claim every book: BookId {
+    @rejected.has(book)
+      == (move == :reject(book) or ((old @rejected).has(book) and not asks_for(move, book)))
+  }
+
+  match move {
+    :start(book) => {
+      @forgive(book)
+      @trail = [book]
+      @familiar = book
+    }
+    :walk(from, to) => @walk(from, to)
+    :go_back(book) => if @trail.find(book) is some(at) { @trail.truncate(at + 1) }
+    :clear_trail => @trail = []
+    :reject(book) => @reject(book)
+    :reconsider(book) => @forgive(book)
+    :set_familiar(book) => {
+      @forgive(book)
+      @familiar = book
+    }
+    :set_daunting(book) => {
+      @forgive(book)
+      @daunting = book
+    }
+  }
+}
+
+// The saved trail can go on past `from` if a link has been lost since, and that part is dropped.
+fn Visit.walk(edit self, from: BookId, to: BookId) {
+  at = @trail.find(from) else return
+  if @rejected.has(to) or @trail[..at + 1].has(to) { return }
+  @trail.truncate(at + 1)
+  @trail.push(to)
+}
+
+// A trail can't pass through a rejected book, so it ends just before one.
+fn Visit.reject(edit self, book: BookId) {
+  if @rejected.has(book) { return }
+  if @trail.find(book) is some(at) { @trail.truncate(at) }
+  if @familiar == book { @familiar = none }
+  if @daunting == book { @daunting = none }
+  @rejected.push(book)
+}
+
+fn Visit.forgive(edit self, book: BookId) { @rejected.retain(other => other != book) }
