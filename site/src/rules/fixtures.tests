@@ -1,5 +1,5 @@
 // Short ways to write cards in the rules' tests, where a book is just a number.
-import ./books { BookId }
+import ./books { Book, BookId, Shelf }
 import ./regulars { Card }
 
 pub fn ids(numbers: [Int]) -> List<BookId> { numbers.map(number => BookId(number)) }
@@ -25,4 +25,8 @@ pub fn cards_of(clubs: [AnyClub]) -> List<Card> {
     gave_up: List<Int> = if it.gave_up is some(book) { [book] } else { [] }
     club("Club {it.name} no.", it.count, it.loved.map(book => Int(book)), gave_up)
   })
+}
+
+pub fn book(id: Int, title: Str, author: Str = "", shelf: Shelf = :other) -> Book {
+  Book { id: BookId(id), title, author, shelf }
 }

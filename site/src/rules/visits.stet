@@ -8,9 +8,11 @@ pub type Visit {
   pub readonly familiar: BookId? = none,  // Where their stepping stones start.
   pub readonly daunting: BookId? = none,  // Where those lead.
 }
+  // allow(slow-guard): each book in these lists took a click, so they stay short.
   claim every book in @rejected {
     not @trail.has(book) and @familiar != book and @daunting != book
   }
+  // allow(slow-guard): the trail stays short.
   claim every later, book in @trail {
     every earlier in 0..later { @trail[earlier] != book }
   }

@@ -1,0 +1,42 @@
+// Finding a book to begin with.
+import text_search
+import ./books { Book, Shelf }
+import ./links { Links }
+import ./names { name_key }
+
+// Customers only see books that are linked. In a young shop, the others would spell out the
+// lists of its first few readers.
+pub fn on_display(catalog: [Book], links: Links) -> List<Book> {
+  claim every book in result { links.is_linked(book.id) }
+
+  catalog.filter(book => links.is_linked(book.id))
+}
+
+// Returns the books whose title or author has each word that was typed. Titles that begin with
+// those words come first.
+pub fn search(catalog: [Book], typed: Str) -> List<Book> {
+  words = text_search.fold(typed).split(' ').list().map(word => name_key(word))
+  found = catalog.filter(book => {
+    name = name_key("{book.title} {book.author}")
+    words.all(word => name.contains(word))
+  })
+
+  start = name_key(typed)
+  found.sorted_by(book => (not name_key(book.title).starts_with(start), book.title[..]))
+}
+
+// Returns well-linked books to start from, taking one from each shelf in turn.
+pub fn starters(catalog: [Book], links: Links, count: Size) -> List<Book> {
+  best_first =
+    catalog.sorted_by(book => (links.is_bestseller(book.id), -links.neighbors(book.id).size))
+
+  var taken = Map<Shelf, Int>(), turns = List<(Int, Book)>()
+  for book in best_first {
+    taken.get_or_insert(book.shelf, 0) += 1
+    turns.push((taken[book.shelf], book))
+  }
+
+  turns.sort_by(((turn, book)) => (turn, Int(book.shelf)))
+  turns.truncate(count)
+  turns.map(((_, book)) => book)
+}

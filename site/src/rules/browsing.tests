@@ -1,0 +1,28 @@
+import ./fixtures { club }
+
+const few = [
+  fixtures.book(1, "Jane Eyre", "Charlotte Brontë", :classics),
+  fixtures.book(2, "Emma", "Jane Austen", :classics),
+  fixtures.book(3, "Moby-Dick", "Herman Melville", :classics),
+  fixtures.book(4, "Dune", "Frank Herbert", :science),
+]
+
+fn titles(found: [Book]) -> List<Text> { found.map(book => book.title) }
+
+test "a search ignores accents and punctuation, and prefers the start of a title" {
+  expect titles(search(few, "jane")) == ["Jane Eyre", "Emma"]
+  expect titles(search(few, " bronte  EYRE")) == ["Jane Eyre"]
+  expect titles(search(few, "moby dick")) == ["Moby-Dick"]
+  expect search(few, "jane dune").is_empty()
+}
+
+test "a book that only one or two readers listed isn't on display" {
+  links = Links(club("a", 3, [1, 2]) + club("b", 2, [1, 3]))
+  expect titles(on_display(few, links)) == ["Jane Eyre", "Emma"]
+}
+
+test "each shelf's best-linked book is a starter before any shelf has two" {
+  links = Links(club("a", 3, [1, 2, 3]) + club("b", 3, [2, 4]))
+  expect titles(starters(few, links, 3)) == ["Emma", "Dune", "Jane Eyre"]
+  expect starters(few, links, 9).size == 4
+}
