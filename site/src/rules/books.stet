@@ -1,5 +1,6 @@
 // The books that the shop knows of.
 import json { Json }
+import ./emblems { Emblem }
 
 pub type BookId = distinct Int
 
@@ -16,4 +17,11 @@ pub table Shelf | label: Str {
 }
 
 // The note is the bookseller's line about the book, and may be empty.
-pub data Book is Json { key id: BookId, title: Text, author: Text, shelf: Shelf, note: Text = "" }
+pub data Book is Json {
+  key id: BookId,
+  title: Text,
+  author: Text,
+  shelf: Shelf,
+  emblem: Emblem = :book,
+  note: Text = "",
+}

@@ -1,9 +1,11 @@
 // The shop that the page opens with. Its books are real, and its readers are invented.
 //
-// Each line of books.txt has a title, an author, a shelf and a note. Each line of circles.txt has
-// the books that one circle of readers tends to love, and after a minus, one that defeats them.
+// Each line of books.txt has a title, an author, a shelf, an emblem and a note. Each line of
+// circles.txt has the books that one circle of readers tends to love, and after a minus, one that
+// defeats them.
 import random { Rng }
 import ../rules/books { Book, BookId, Shelf }
+import ../rules/emblems { Emblem }
 import ../rules/regulars { Card }
 import ../rules/shops { Shop }
 
@@ -31,9 +33,11 @@ pub fn id_of(title: Str) -> BookId {
 fn read_books() -> List<Book> {
   var found = List<Book>()
   for i, line in book_lines.lines() {
-    [title, author, shelf_name, note] = line.split_text(" | ").list() else panic("a bad line")
+    [title, author, shelf_name, emblem_name, note] =
+      line.split_text(" | ").list() else panic("a bad line")
     shelf = Shelf.from_name(shelf_name) else panic("an unknown shelf")
-    found.push(Book { id: BookId(i + 1), title, author, shelf, note })
+    emblem = Emblem.from_name(emblem_name) else panic("an unknown emblem")
+    found.push(Book { id: BookId(i + 1), title, author, shelf, emblem, note })
   }
 
   found

@@ -1,0 +1,15 @@
+// What customers may know of the shop. It's their only way to it, and no card gets through.
+import ./rules/books { Book, BookId }
+import ./rules/browsing
+import ./rules/links { Links }
+import ./store
+
+pub live shop_name = store.shop.name
+pub live web = Links(store.shop.cards)
+pub live catalog = browsing.on_display(store.shop.books, @web)
+
+live by_id = Map.of(@catalog, it => (it.id, it))
+
+pub fn book(id: BookId) -> Book? { @by_id.get(id) }
+
+pub fn title(id: BookId) -> Text { @by_id.get(id)?.title else "a book that's no longer linked" }

@@ -1,0 +1,46 @@
+// A shop for page tests, small enough that its figures can be worked out by hand.
+//
+//     Emma -6- Rebecca -5- Dubliners -4- Ulysses
+//       \                   /
+//        4- Dune -4- Circe -3
+//
+// All 30 readers love Hype, and two love Secret. Three who love Dubliners gave up on Ulysses.
+import json
+import test_tabs { BrowserTab, open_tab }
+import ./rules/fixtures { book, card, club }
+import ./rules/regulars { Card }
+import ./rules/shops { Shop }
+
+const titles = ["Emma", "Rebecca", "Dubliners", "Ulysses", "Dune", "Circe", "Hype", "Secret"]
+
+pub fn small_books() -> Shop {
+  cards = club("Ann", 6, [1, 2, 7])
+    + club("Bo", 5, [2, 3, 7])
+    + club("Cy", 4, [3, 4, 7])
+    + club("Di", 4, [1, 5, 7])
+    + club("Ed", 4, [5, 6, 7])
+    + club("Flo", 3, [6, 3, 7])
+    + club("Gus", 2, [1, 8, 7])
+    + club("Hal", 2, [7])
+    + club("Bo", 3, [], [4])
+    + [card("GUS 0", [1, 8, 7]), card("ann 1", [1, 2, 7])]
+
+  Shop {
+    name: "Small Books",
+    books: List.filled_by(titles.size, i => book(i + 1, titles[i])),
+    cards: List.filled_by(cards.size, i => Card { ..cards[i], id: i + 1 }),
+  }
+}
+
+pub fn open_shop(shop: Shop) -> BrowserTab {
+  tab = open_tab("/")
+  tab.store(:local, "shop", json.encode(shop))
+  tab.reload()
+  tab
+}
+
+// Types in a field that offers books, and takes the first.
+pub fn pick(tab: BrowserTab, field: Str, words: Str) {
+  tab.type(field, words)
+  tab.press("enter")
+}
