@@ -5,6 +5,8 @@
 :root {
   --background: light-dark(#faf5e9, #171a18);
   --card: light-dark(#fffdf7, #1f2421);
+  --muted: light-dark(#f6f0e1, #232825);
+  --secondary: light-dark(#f0e8d5, #2a302c);
   --border: light-dark(#e3d9c3, #363d38);
   --shopfront: #14312a;
   --gilt: #e2bb6c;
@@ -33,6 +35,13 @@ h2 { font-size: 1.45rem; }
 h1:focus { outline: none; }
 
 .lede { max-width: 38rem; color: var(--muted-foreground); font-size: 1.1rem; text-wrap: balance; }
+.eyebrow { color: var(--ribbon); font-size: 0.72rem; font-weight: 700; letter-spacing: 0.14em; text-transform: uppercase; }
+.note { font: italic 1rem/1.3 var(--font-heading); overflow-wrap: anywhere; }
+.put-off { color: var(--ribbon); font-size: 0.8rem; line-height: 1.35; }
+
+@keyframes arrive {
+  from { opacity: 0; translate: 0.75rem 0; }
+}
 
 @media (prefers-reduced-motion: reduce) {
   *, ::before, ::after { animation: none !important; transition: none !important; }

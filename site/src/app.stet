@@ -1,13 +1,12 @@
 import icons { Icon }
 import site
-import ./customer/customer
-import ./customer/welcome { Welcome }
+import ./customer/wander { Wander }
 import ./display
 
 const config = site.Config { base: "./" }
 
 view Page() {
-  <div class="page">
+  <div id="top">
     <header class="masthead">
       <p class="sign">
         <Icon name={icons.library_big}/>
@@ -15,7 +14,7 @@ view Page() {
       </p>
     </header>
     <main>
-      if customer.favorite is some(book) { <h1>{book.title}</h1> } else { <Welcome/> }
+      <Wander/>
     </main>
   </div>
 }

@@ -19,7 +19,7 @@ pub view Welcome() {
       <BookPicker
         label="A book you love"
         placeholder="Search by title or author"
-        on.pick={customer.make(:start(value))}
+        on.pick={customer.go(:start(value))}
       />
     </div>
     <ul class="bookshelf" aria-label="Or take one off the shelf">
@@ -28,7 +28,7 @@ pub view Welcome() {
           <button
             class="plain"
             aria-label="Start from {book.title}"
-            on.click={customer.make(:start(book.id))}
+            on.click={customer.go(:start(book.id))}
           >
             <Cover book={book}/>
           </button>

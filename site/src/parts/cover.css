@@ -52,3 +52,10 @@
 .binding-3 .boards::before { content: none; }
 .binding-3 .emblem { background: var(--foil); color: var(--ground); }
 .binding-3 .emblem :global(svg) { width: 32cqw; height: 32cqw; stroke-width: 1.5; }
+
+/* A thumbnail has no room for words. */
+@container (width < 3.5rem) {
+  .boards { grid-template-rows: 1fr; }
+  .title, .author { display: none; }
+  .emblem :global(svg) { width: 56cqw; height: 56cqw; stroke-width: 1.8; }
+}

@@ -38,7 +38,7 @@ pub fn Links.is_linked(self, book: BookId) -> Bool {
   not (@by_book.get(book) else return false).is_empty()
 }
 
-// Whether a third of the regulars loved it.
+// Whether half of the regulars loved it.
 pub fn Links.is_bestseller(self, book: BookId) -> Bool { @bestsellers.has(book) }
 
 pub spec fn loved_both(tastes: [Taste], first: BookId, second: BookId) -> Int {
@@ -155,5 +155,5 @@ fn count_put_off(admirers: [Taste], book: BookId) -> Int {
 
 fn find_bestsellers(fans: Map<BookId, Int>, regulars: Int) -> Set<BookId> {
   if regulars < fewest_for_bestsellers { return Set() }
-  Set.of(fans.filter((_, count) => count * 3 >= regulars).keys())
+  Set.of(fans.filter((_, count) => count * 2 >= regulars).keys())
 }

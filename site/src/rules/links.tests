@@ -34,8 +34,8 @@ test "readers who gave up are only counted once there are several, and only in t
   expect link(cards, 2, 1) == Link { readers: 4, put_off: 0, strength: 2 * 2600 / 17 }
 }
 
-test "a bestseller is loved by a third of a shop that has twenty readers" {
-  links = Links(club("a", 7, [1]) + club("b", 6, [2]) + club("c", 8, [3]))
+test "a bestseller is loved by half of a shop that has twenty readers" {
+  links = Links(club("a", 10, [1]) + club("b", 9, [2]) + club("c", 1, [3]))
   expect links.is_bestseller(BookId(1)) and not links.is_bestseller(BookId(2))
   expect not Links(club("a", 19, [1])).is_bestseller(BookId(1))
 }

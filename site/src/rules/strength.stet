@@ -36,6 +36,20 @@ fn surplus(overlap: Overlap) -> Int {
   max(support - by_chance, 0)
 }
 
+pub table Closeness | label: Str {
+  faint             | "Faint link"
+  loose             | "Loose link"
+  good              | "Good link"
+  close             | "Close link"
+}
+
+pub table closeness_of(strength: Strength) -> Closeness {
+  0..=39    => :faint
+  40..=149  => :loose
+  150..=299 => :good
+  else      => :close
+}
+
 pub proof fn a_book_that_everybody_loves_has_no_pull(overlap: Overlap) {
   require overlap.loved_second == overlap.regulars and overlap.loved_both <= overlap.loved_first
 

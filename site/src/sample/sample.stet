@@ -65,8 +65,8 @@ fn invent_card(edit rng: Rng, id: Int, circle: Str) -> Card {
     }
   }
 
-  if rng.chance(0.55) { loved.add(id_of("The Midnight Library")) }
-  if rng.chance(0.45) { loved.add(id_of("Lessons in Chemistry")) }
+  if rng.chance(0.62) { loved.add(id_of("The Midnight Library")) }
+  if rng.chance(0.56) { loved.add(id_of("Lessons in Chemistry")) }
   if rng.chance(0.5) { loved.add(stock[rng.below(stock.size)].id) }
 
   // The two lists' sizes have no common factor, so every pair of names comes before any repeats.
