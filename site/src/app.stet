@@ -1,5 +1,7 @@
 import icons { Icon }
 import site
+import widgets/toasts
+import widgets/tooltips
 import ./customer/wander { Wander }
 import ./display
 
@@ -16,5 +18,7 @@ view Page() {
     <main>
       <Wander/>
     </main>
+    <toasts.ToastList/>
+    <tooltips.Tooltips/>
   </div>
 }

@@ -16,6 +16,8 @@
 .go { position: static; min-height: 0; padding: 0; font: inherit; text-align: start; white-space: normal; }
 .go::after { content: ""; position: absolute; inset: 0; }
 
+.corner { position: absolute; top: 0.45rem; right: 0.45rem; }
+
 .words { display: flex; flex-direction: column; gap: 0.2rem; }
 h3 { padding-inline-end: 1.75rem; font-size: 1.15rem; }
 .byline, .echoes { color: var(--muted-foreground); font-size: 0.8rem; line-height: 1.35; }

@@ -1,10 +1,10 @@
 // One suggestion, and the readers behind it.
 import ../display
-import ../parts/clicks { is_first_click }
 import ../parts/cover { Cover }
 import ../parts/meter { Meter }
 import ../rules/suggestions { Suggestion }
 import ./customer
+import ./rejecting { RejectButton }
 
 const most_echoes = 2
 
@@ -19,7 +19,7 @@ pub view NextBook(suggestion: Suggestion) {
         <button
           class="plain go"
           aria-label="Go on to {book.title}"
-          on.click={if is_first_click(event) { customer.go(:walk(step.from, step.to)) }}
+          on.click={customer.go(:walk(step.from, step.to))}
         >
           {book.title}
         </button>
@@ -41,6 +41,9 @@ pub view NextBook(suggestion: Suggestion) {
         <strong class="readers">"{step.link.readers} readers loved both"</strong>
         <Meter link={step.link}/>
       </p>
+    </div>
+    <div class="corner">
+      <RejectButton book={book} class="ghost icon small" data-tip="Not for me"/>
     </div>
   </li>
 }

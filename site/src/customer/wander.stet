@@ -5,6 +5,7 @@ import ../rules/books { Book }
 import ../rules/suggestions { passed_over }
 import ./customer
 import ./next_book { NextBook }
+import ./rejecting { RejectedPile }
 import ./trail { Trail }
 import ./welcome { Welcome }
 
@@ -17,6 +18,7 @@ pub view Wander() {
       <InHand book={book}/>
       <WhereNext book={book}/>
     </div>
+    <RejectedPile/>
   } else {
     <Welcome/>
   }
@@ -48,7 +50,7 @@ view WhereNext(book: Book) {
       </p>
     </header>
     if @all.is_empty() {
-      <p class="empty">"There's nowhere new to go from here. Step back along your trail."</p>
+      <p class="empty">"There's nowhere new to go from here. Step back, or start a new trail."</p>
     }
     <ul class="next-books" tabindex="-1">
       for next in @all[..@shown] key next.step.to { <NextBook suggestion={next}/> }

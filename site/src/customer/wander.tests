@@ -61,3 +61,25 @@ test "the page owns up to the bestsellers that it passed over, and can show them
   expect tab.count(css(".next-book")) == 13 and tab.count(css(".badge")) == 2
   expect tab.count(css(".passed-over")) == 0
 }
+
+test "a rejected book stays away on every trail, until it's brought back" {
+  tab = start_from("Emma")
+  tab.click("Not for me: Rebecca")
+  expect tab.texts(css(".next-book h3")) == ["Dune", "Hype"]
+  tab.click("New trail")
+  tab.reload()
+  expect not tab.is_visible("Start from Rebecca")
+  tab.click("Start from Dubliners")
+  expect tab.texts(css(".next-book h3")) == ["Ulysses", "Circe", "Hype"]
+  tab.click("Bring back Rebecca")
+  expect tab.texts(css(".next-book h3")) == ["Ulysses", "Rebecca", "Circe", "Hype"]
+}
+
+test "a double click rejects one book, or takes one step" {
+  tab = start_from("Emma")
+  expect tab.bounding_box("Go on to Dune").width > 0.0  // Asking this moves the test to Chromium.
+  tab.double_click("Not for me: Rebecca")
+  expect tab.texts(css(".pile s")) == ["Rebecca"]
+  tab.double_click("Go on to Dune")
+  expect tab.texts(css(".trail .name")) == ["Emma", "Dune"]
+}
