@@ -40,3 +40,12 @@ pub fn starters(catalog: [Book], links: Links, count: Size) -> List<Book> {
   turns.truncate(count)
   turns.map(((_, book)) => book)
 }
+
+// Returns the books that the most readers gave up on, which make good destinations.
+pub fn most_daunting(catalog: [Book], links: Links, count: Size) -> List<Book> {
+  var found =
+    catalog.filter(it => links.gave_up_on(it.id) is not none and not links.is_bestseller(it.id))
+  found.sort_by(book => -(links.gave_up_on(book.id) else 0))
+  found.truncate(count)
+  found
+}

@@ -26,3 +26,10 @@ test "each shelf's best-linked book is a starter before any shelf has two" {
   expect titles(starters(few, links, 3)) == ["Emma", "Dune", "Jane Eyre"]
   expect starters(few, links, 9).size == 4
 }
+
+test "a book is daunting once several readers have given up on it for good" {
+  defeats = club("a", 3, [], [1, 2, 3]) + club("b", 2, [], [3, 4])
+  links = Links(defeats + defeats + club("a", 1, [2]))
+  expect titles(most_daunting(few, links, 9)) == ["Moby-Dick", "Jane Eyre"]
+  expect links.gave_up_on(few[2].id) == 5
+}

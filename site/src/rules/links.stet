@@ -22,8 +22,10 @@ pub type Link {
 pub type Links {
   by_book: Map<BookId, Map<BookId, Link>>,
   bestsellers: Set<BookId>,
+  defeated: Map<BookId, Int>,
   pub readonly regulars: Int,
 }
+  claim every _, count in @defeated { count >= several }
 
 pub fn Links.between(self, from: BookId, to: BookId) -> Link? { (try @by_book.get(from)).get(to) }
 
@@ -40,6 +42,13 @@ pub fn Links.is_linked(self, book: BookId) -> Bool {
 
 // Whether half of the regulars loved it.
 pub fn Links.is_bestseller(self, book: BookId) -> Bool { @bestsellers.has(book) }
+
+// How many readers gave up on it, if several did.
+pub fn Links.gave_up_on(self, book: BookId) -> Int? {
+  claim if result is some(count) { count > 2 }
+
+  @defeated.get(book)
+}
 
 pub spec fn loved_both(tastes: [Taste], first: BookId, second: BookId) -> Int {
   tastes.count(taste => taste.loved.has(first) and taste.loved.has(second))
@@ -81,7 +90,8 @@ pub fn Links.new(cards: [Card]) -> Links {
     shared_fans_are_admirers(tastes, from, to)
   }
 
-  Links { by_book, bestsellers: find_bestsellers(fans, tastes.size), regulars: tastes.size }
+  bestsellers = find_bestsellers(fans, tastes.size)
+  Links { by_book, bestsellers, defeated: count_defeated(tastes), regulars: tastes.size }
 }
 
 // The harm to rule out is a figure so small that it points at someone.
@@ -151,6 +161,18 @@ proof fn shared_fans_are_admirers(tastes: [Taste], from: BookId, to: BookId) {
 fn count_put_off(admirers: [Taste], book: BookId) -> Int {
   count = admirers.count(taste => taste.abandoned(book))
   if count >= several { count } else { 0 }
+}
+
+fn count_defeated(tastes: [Taste]) -> Map<BookId, Int> {
+  var defeated = Map<BookId, Int>()
+  for taste in tastes {
+    for book in taste.gave_up {
+      if taste.abandoned(book) { defeated.get_or_insert(book, 0) += 1 }
+    }
+  }
+
+  defeated.retain((_, count) => count >= several)
+  defeated
 }
 
 fn find_bestsellers(fans: Map<BookId, Int>, regulars: Int) -> Set<BookId> {

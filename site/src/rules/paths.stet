@@ -20,8 +20,7 @@ pub spec fn leads(path: Path, links: Links, from: BookId, to: BookId, rejected: 
   }
 }
 
-// Returns the paths that are worth offering. The first has the fewest stones, and each later one
-// has more but is gentler.
+// The first path has the fewest stones, and each later one has more but is gentler.
 pub fn find_paths(links: Links, from: BookId, to: BookId, rejected: [BookId]) -> List<Path> {
   claim every path in result { leads(path, links, from, to, rejected) }
   claim every path in result { 1 <= path.steps.size <= 5 }
@@ -44,6 +43,15 @@ pub fn find_paths(links: Links, from: BookId, to: BookId, rejected: [BookId]) ->
   }
 
   found
+}
+
+// Leaves out the shortcuts that are far harder than the gentlest path. Those are nearly always a
+// hop by way of a bestseller.
+pub fn worth_offering(paths: [Path]) -> List<Path> {
+  claim every path in result { paths.has(path) }
+
+  gentlest = paths.last() else return []
+  paths.filter(path => path.strain <= 3 * gentlest.strain)
 }
 
 // Given the gentlest way to each book in at most `taken` steps, returns the same for one step more.

@@ -34,13 +34,16 @@ test "a rejected book is gone round, even if that leaves no way at all" {
   expect paths(cards, 1, 5, [2, 4]).is_empty()
 }
 
-test "a bestseller makes the shortest path, but not the gentlest" {
+test "a bestseller makes the shortest path, which is only offered as a last resort" {
   cards = (chain([1, 2, 3, 4]) + club("others", 30, [])).map(it => Card {
     ..it,
     loved: it.loved + ids([9]),
   })
 
   expect paths(cards, 1, 4) == [[9, 4], [2, 3, 4]]
+
+  found = find_paths(Links(cards), BookId(1), BookId(4), [])
+  expect worth_offering(found) == [found[1]] and worth_offering([found[0]]) == [found[0]]
 }
 
 test "for each limit on stones, the search does as well as trying every route" (
