@@ -15,4 +15,18 @@
 .sign strong { display: block; font: 700 1.3rem/1.2 var(--font-heading); }
 .sign small { color: var(--gilt); font-size: 0.7rem; letter-spacing: 0.16em; text-transform: uppercase; }
 
+.masthead :global([role="tablist"]) { margin-inline-start: auto; gap: 0.25rem; border: 0; box-shadow: none; }
+.masthead :global([role="tab"]) { padding: 0.4rem 1rem; border: 0; border-radius: 2rem; color: inherit; box-shadow: none; }
+.masthead :global([role="tab"][aria-selected="true"]) { background: var(--gilt); color: var(--shopfront); }
+.masthead :global(:focus-visible) { outline-color: white; }
+
+.next-customer { color: var(--gilt); font-size: 0.85rem; text-decoration: underline; text-underline-offset: 3px; }
+
 main { width: min(var(--page-width), 100% - 2rem); margin: 0 auto; padding: 1.5rem 0 3rem; }
+
+@media (width < 56rem) {
+  .masthead { display: grid; grid-template-columns: minmax(0, 1fr) auto; column-gap: 0.5rem; }
+  .sign strong { font-size: 1.05rem; }
+  .masthead :global([role="tablist"]) { grid-area: 2 / 1 / 3 / 3; margin: 0; }
+  .masthead :global([role="tab"]) { flex: auto; justify-content: center; padding-inline: 0.6rem; }
+}

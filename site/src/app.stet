@@ -1,24 +1,64 @@
 import icons { Icon }
 import site
+import widgets/tabs
 import widgets/toasts
 import widgets/tooltips
+import ./customer/customer
+import ./customer/stones { Stones }
 import ./customer/wander { Wander }
 import ./display
 
 const config = site.Config { base: "./" }
 
+table Screen | label: Str {
+  wandering  | "Wander"
+  crossing   | "Stepping stones"
+}
+
+var screen = Screen.wandering
+
 view Page() {
   <div id="top">
-    <header class="masthead">
-      <p class="sign">
-        <Icon name={icons.library_big}/>
-        <span><strong>"One Book Leads to Another"</strong><small>{display.shop_name}</small></span>
-      </p>
-    </header>
+    <Masthead/>
     <main>
-      <Wander/>
+      <tabs.Panel id="screens">
+        match @screen {
+          :wandering => <Wander/>
+          :crossing => <Stones/>
+        }
+      </tabs.Panel>
     </main>
     <toasts.ToastList/>
     <tooltips.Tooltips/>
   </div>
+}
+
+view Masthead() {
+  <header class="masthead">
+    <p class="sign">
+      <Icon name={icons.library_big}/>
+      <span><strong>"One Book Leads to Another"</strong><small>{display.shop_name}</small></span>
+    </p>
+    <tabs.Tabs
+      id="screens"
+      aria-label="Screens"
+      items={Screen.all}
+      selected={@screen}
+      on.select={@screen = value}
+    >
+      view label(it) { {it.label} }
+    </tabs.Tabs>
+    <button
+      class="plain next-customer"
+      data-tip="Forgets this trail, path and rejections"
+      on.click={next_customer()}
+    >
+      "New customer"
+    </button>
+  </header>
+}
+
+fn next_customer() {
+  customer.leave()
+  @screen = :wandering
 }

@@ -7,8 +7,7 @@ import ./customer
 import ./picker { BookPicker }
 
 pub view Welcome() {
-  live wanted = display.catalog.filter(book => not customer.visit.rejected.has(book.id))
-  live starters = browsing.starters(@wanted, display.web, 8)
+  live starters = browsing.starters(customer.wanted, display.web, 8)
 
   <section class="welcome">
     <h1 id="heading" tabindex="-1">"Start with a book " <em>"you love"</em></h1>

@@ -1,0 +1,88 @@
+import test_tabs { BrowserTab, css }
+import ../rules/fixtures { book, club }
+import ../small_shop { open_shop, pick, small_books }
+
+with test_tabs
+
+fn plan(tab: BrowserTab, from: Str, to: Str) {
+  tab.click("Stepping stones")
+  pick(tab, "From a book you know", from)
+  pick(tab, "To a book you mean to read", to)
+}
+
+fn titles(tab: BrowserTab) -> List<Text> { tab.texts(css(".place h2")) }
+
+fn has_counts(tab: BrowserTab, counts: [Int]) -> Bool {
+  tab.texts(css(".hop .readers")) == counts.map(count => "{count} readers loved both")
+}
+
+test "a path sets out from the customer's favorite, with the exact count on each step" {
+  tab = open_shop(small_books())
+  tab.click("Start from Emma")
+  tab.click("Stepping stones")
+  expect tab.is_visible("Now choose where you'd like to end up.")
+  tab.click(css(".bank-choice:last-child button", text: "Ulysses"))
+  expect tab.is_visible("2 stepping stones will get you there.")
+  expect titles(tab) == ["Emma", "Rebecca", "Dubliners", "Ulysses"] and has_counts(tab, [6, 5, 4])
+  expect tab.texts(css(".put-off")) == ["3 regulars gave up on it"]
+}
+
+test "each rejected stone is gone round, until there's no way left" {
+  tab = open_shop(small_books())
+  plan(tab, "emma", "ulysses")
+  tab.click("Not for me: Rebecca")
+  expect titles(tab) == ["Emma", "Dune", "Circe", "Dubliners", "Ulysses"]
+  expect has_counts(tab, [4, 4, 3, 4])
+  tab.click("Not for me: Circe")
+  expect titles(tab) == ["Emma", "Hype", "Ulysses"] and has_counts(tab, [12, 4])
+  expect tab.is_visible("1 stepping stone will get you there, but it takes a leap.")
+  tab.click("Not for me: Hype")
+  expect tab.is_visible("Every way there goes through a book that you've rejected.")
+  expect titles(tab) == ["Emma", "Ulysses"] and has_counts(tab, [])
+  tab.click("Bring back Rebecca")
+  expect titles(tab) == ["Emma", "Rebecca", "Dubliners", "Ulysses"]
+}
+
+test "a book that was rejected while wandering isn't a stone, until there's a new customer" {
+  tab = open_shop(small_books())
+  tab.click("Start from Emma")
+  tab.click("Not for me: Rebecca")
+  plan(tab, "emma", "ulysses")
+  expect titles(tab) == ["Emma", "Dune", "Circe", "Dubliners", "Ulysses"]
+  tab.click("New customer")
+  plan(tab, "emma", "ulysses")
+  expect titles(tab) == ["Emma", "Rebecca", "Dubliners", "Ulysses"]
+}
+
+test "rejecting a stone takes it off the trail too, and says so" {
+  tab = open_shop(small_books())
+  tab.click("Start from Emma")
+  tab.click("Go on to Rebecca")
+  plan(tab, "emma", "ulysses")
+  tab.click("Not for me: Rebecca")
+  expect tab.is_visible("Your trail now ends before Rebecca.")
+  tab.click("Wander")
+  expect tab.texts(css(".trail .name")) == ["Emma"]
+}
+
+test "the gentlest path comes first, and a shorter one can be chosen" {
+  var shop = small_books()
+  shop.cards =
+    club("a", 6, [1, 2]) + club("b", 6, [2, 3]) + club("c", 4, [1, 3]) + club("d", 84, [7])
+  tab = open_shop(shop)
+  plan(tab, "emma", "dubliners")
+  expect tab.is_visible("1 stepping stone will get you there.") and has_counts(tab, [6, 6])
+  tab.click("0 stones")
+  expect tab.is_visible("You can go straight there.") and has_counts(tab, [4])
+}
+
+test "the page says when the ends are the same book, or aren't joined at all" {
+  var shop = small_books()
+  shop.books += [book(9, "Island"), book(10, "Atoll")]
+  shop.cards += club("Islander", 3, [9, 10])
+  tab = open_shop(shop)
+  plan(tab, "emma", "emma")
+  expect tab.is_visible("You're there already. Choose two different books.")
+  pick(tab, "To a book you mean to read", "island")
+  expect tab.has_text(css(".verdict"), "don't join these two") and has_counts(tab, [])
+}
