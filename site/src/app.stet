@@ -7,22 +7,16 @@ import ./customer/customer
 import ./customer/stones { Stones }
 import ./customer/wander { Wander }
 import ./display
+import ./screens { Screen }
 
 const config = site.Config { base: "./" }
-
-table Screen | label: Str {
-  wandering  | "Wander"
-  crossing   | "Stepping stones"
-}
-
-var screen = Screen.wandering
 
 view Page() {
   <div id="top">
     <Masthead/>
     <main>
       <tabs.Panel id="screens">
-        match @screen {
+        match screens.current {
           :wandering => <Wander/>
           :crossing => <Stones/>
         }
@@ -43,8 +37,8 @@ view Masthead() {
       id="screens"
       aria-label="Screens"
       items={Screen.all}
-      selected={@screen}
-      on.select={@screen = value}
+      selected={screens.current}
+      on.select={screens.show(value)}
     >
       view label(it) { {it.label} }
     </tabs.Tabs>
@@ -60,5 +54,5 @@ view Masthead() {
 
 fn next_customer() {
   customer.leave()
-  @screen = :wandering
+  screens.show(:wandering)
 }

@@ -1,12 +1,14 @@
 // What customers may know of the shop. It's their only way to it, and no card gets through.
 import ./rules/books { Book, BookId }
 import ./rules/browsing
+import ./rules/charts { Chart }
 import ./rules/links { Links }
 import ./store
 
 pub live shop_name = store.shop.name
 pub live web = Links(store.shop.cards)
 pub live catalog = browsing.on_display(store.shop.books, @web)
+pub live chart = Chart(@catalog.map(it => it.id), @web)
 
 live by_id = Map.of(@catalog, it => (it.id, it))
 

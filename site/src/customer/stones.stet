@@ -3,8 +3,10 @@ import ../display
 import ../rules/books { Book, BookId }
 import ../rules/browsing
 import ../rules/paths { most_stones }
+import ../rules/steps { Step }
 import ../rules/strength { closeness_of }
 import ./customer
+import ./map { ShopMap }
 import ./picker { BookPicker }
 import ./rejecting { RejectedPile }
 import ./river { River }
@@ -12,6 +14,8 @@ import ./river { River }
 const ideas_shown = 4
 
 pub view Stones() {
+  live route: List<Step> = customer.path?.steps else []
+
   <section class="stones">
     <h1 id="heading" tabindex="-1">"Work up to a book that " <em>"daunts you"</em></h1>
     <div class="ends">
@@ -32,6 +36,15 @@ pub view Stones() {
     <River/>
   </section>
   <RejectedPile/>
+  <ShopMap
+    hint="Your path is in gold. Pick any book to make it your destination."
+    route={@route}
+    lit={
+      [customer.familiar, customer.daunting].filter_map(end => end?.id)
+        + @route.map(step => step.to)
+    }
+    on.pick={customer.go(:set_daunting(value))}
+  />
 }
 
 view End(label: Str, chosen: Book?, ideas: List<Book>, on.pick: BookId) {

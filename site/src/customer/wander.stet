@@ -1,9 +1,12 @@
 // Wandering from a favorite, a book at a time.
+import icons { Icon }
 import ../display
 import ../parts/cover { Cover }
-import ../rules/books { Book }
+import ../rules/books { Book, BookId }
 import ../rules/suggestions { passed_over }
+import ../screens
 import ./customer
+import ./map { ShopMap }
 import ./next_book { NextBook }
 import ./rejecting { RejectedPile }
 import ./trail { Trail }
@@ -19,9 +22,28 @@ pub view Wander() {
       <WhereNext book={book}/>
     </div>
     <RejectedPile/>
+    <ShopMap
+      hint="Your trail is in gold. Pick a far-off book to get stepping stones to it."
+      route={customer.trail_steps}
+      lit={customer.trail}
+      on.pick={head_for(id, value)}
+    />
   } else {
     <Welcome/>
   }
+}
+
+// Goes to a book on the map, by one step if that's possible, and otherwise by stepping stones.
+fn head_for(here: BookId, there: BookId) {
+  if customer.trail.has(there) { return customer.go(:go_back(there)) }
+  if display.web.between(here, there) is not none { return customer.go(:walk(here, there)) }
+  customer.make(:set_daunting(there))
+  plan_from(here)
+}
+
+fn plan_from(book: BookId) {
+  screens.show(:crossing)
+  customer.go(:set_familiar(book))
 }
 
 view InHand(book: Book) {
@@ -32,6 +54,9 @@ view InHand(book: Book) {
       <h1 id="heading" tabindex="-1">{book.title}</h1>
       <p class="muted">{book.author}</p>
       <p class="note">{book.note}</p>
+      <button class="small" on.click={plan_from(book.id)}>
+        <Icon name={icons.footprints}/>"Plan a path from here"
+      </button>
     </div>
   </section>
 }

@@ -4,6 +4,7 @@ import ../parts/cover { Cover }
 import ../rules/browsing
 import ../rules/links { several }
 import ./customer
+import ./map { ShopMap }
 import ./picker { BookPicker }
 
 pub view Welcome() {
@@ -36,4 +37,8 @@ pub view Welcome() {
       }
     </ul>
   </section>
+  <ShopMap
+    hint="Books that share readers sit close together. Pick any to start there."
+    on.pick={customer.go(:start(value))}
+  />
 }

@@ -1,0 +1,33 @@
+import test_tabs { BrowserTab, css }
+import ../small_shop { open_shop, small_books }
+
+with test_tabs
+
+fn dot(title: Str) -> Text { css("[data-title={title}] .dot") }
+
+// Whether the gold lines run from each of these books' dots to the next one's.
+fn draws_route(tab: BrowserTab, titles: [Str]) -> Bool {
+  for i in 1..titles.size {
+    (from, to) = (dot(titles[i - 1]), dot(titles[i]))
+    ends = [("x1", from, "cx"), ("y1", from, "cy"), ("x2", to, "cx"), ("y2", to, "cy")]
+    tests = ends.map(((end, star, center)) => "[{end}='{tab.attribute(star, center) else ""}']")
+    if tab.count(css(".taken line{tests.join("")}")) != 1 { return false }
+  }
+
+  tab.count(css(".taken")) == titles.size - 1 and tab.count(css(".star.lit")) == titles.size
+}
+
+test "the map starts a trail, follows it, and plans a path to a far-off book" {
+  tab = open_shop(small_books())
+  expect tab.count(css(".star")) == 7 and tab.count(dot("Secret")) == 0
+  tab.click(dot("Emma"))
+  tab.click(dot("Dune"))
+  tab.click(dot("Circe"))
+  expect draws_route(tab, ["Emma", "Dune", "Circe"])
+  tab.click(dot("Emma"))
+  expect draws_route(tab, ["Emma"])
+  tab.click(dot("Ulysses"))
+  expect tab.is_visible("2 stepping stones will get you there.")
+  expect draws_route(tab, ["Emma", "Rebecca", "Dubliners", "Ulysses"])
+  expect tab.texts(css(".tally")) == ["6", "5", "4"]
+}

@@ -1,0 +1,9 @@
+// Which screen is showing. It isn't in the address, so the page works on any host, in any folder.
+pub table Screen | label: Str {
+  wandering      | "Wander"
+  crossing       | "Stepping stones"
+}
+
+pub var current = Screen.wandering
+
+pub fn show(screen: Screen) { @current = screen }
