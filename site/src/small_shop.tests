@@ -29,6 +29,7 @@ pub fn small_books() -> Shop {
     name: "Small Books",
     books: List.filled_by(titles.size, i => book(i + 1, titles[i])),
     cards: List.filled_by(cards.size, i => Card { ..cards[i], id: i + 1 }),
+    last_id: cards.size,
   }
 }
 

@@ -1,6 +1,86 @@
-// All that the bookseller has entered.
+// All that the bookseller has entered, and the changes that they can make to it.
 import json { Json }
-import ./books { Book }
+import ./books { Book, BookId }
+import ./names { name_key }
 import ./regulars { Card }
 
-pub data Shop is Json { name: Text, books: List<Book>, cards: List<Card> }
+// No book or card has this id, so it marks one that hasn't been saved yet.
+pub const unsaved = 0
+
+pub data Shop is Json {
+  name: Text,
+  books: List<Book>,
+  cards: List<Card>,
+  last_id: Int,  // Ids are never used again, so a customer's rejection can't pass to another book.
+}
+
+pub table CardProblem | message: Str {
+  unsigned            | "A card needs a name, so that its reader only counts once."
+  empty               | "List at least one book."
+  contradictory       | "A book can't be both loved and given up on."
+}
+
+pub fn card_problem(card: Card) -> CardProblem? {
+  if name_key(card.reader).is_empty() { return :unsigned }
+  if card.loved.is_empty() and card.gave_up.is_empty() { return :empty }
+  if card.loved.any(book => card.gave_up.has(book)) { return :contradictory }
+  none
+}
+
+pub fn Shop.book(self, id: BookId) -> Book? { @books.first_where(it => it.id == id) }
+
+pub fn Shop.other_cards_by(self, card: Card) -> List<Card> {
+  reader = name_key(card.reader)
+  @cards.filter(other => other.id != card.id and name_key(other.reader) == reader)
+}
+
+// A book can be removed while a card that lists it is being written.
+pub fn Shop.without_lost_books(self, take card: Card) -> Card {
+  card.loved.retain(id => @book(id) is not none)
+  card.gave_up.retain(id => @book(id) is not none)
+  card
+}
+
+// Replaces the card that has the same id, or else adds this one.
+pub fn Shop.put_card(edit self, card: Card) {
+  if @cards.find_where(it => it.id == card.id) is some(at) {
+    @cards[at] = card
+  } else {
+    @last_id += 1
+    @cards.push(Card { ..card, id: @last_id })
+  }
+}
+
+pub fn Shop.remove_card(edit self, id: Int) { @cards.retain(card => card.id != id) }
+
+pub table BookProblem | message: Str {
+  untitled            | "A book needs a title."
+  repeated            | "The shop already has that book."
+}
+
+pub fn Shop.book_problem(self, book: Book) -> BookProblem? {
+  if book.title.is_blank() { return :untitled }
+  name = full_name(book)
+  if @books.any(other => other.id != book.id and full_name(other) == name) { return :repeated }
+  none
+}
+
+fn full_name(book: Book) -> (Text, Text) { (name_key(book.title), name_key(book.author)) }
+
+// Replaces the book that has the same id, or else adds this one. Returns its id.
+pub fn Shop.put_book(edit self, book: Book) -> BookId {
+  if @books.find_where(it => it.id == book.id) is some(at) {
+    @books[at] = book
+    return book.id
+  }
+
+  @last_id += 1
+  @books.push(Book { ..book, id: BookId(@last_id) })
+  BookId(@last_id)
+}
+
+// A book stays for as long as a card lists it.
+pub fn Shop.remove_book(edit self, id: BookId) {
+  if @cards.any(card => card.loved.has(id) or card.gave_up.has(id)) { return }
+  @books.retain(book => book.id != id)
+}

@@ -1,0 +1,41 @@
+import ./fixtures { ids }
+
+fn two_books() -> Shop {
+  stock = [fixtures.book(1, "Emma", "Jane Austen"), fixtures.book(2, "Dune", "Frank Herbert")]
+  Shop { name: "Test", books: stock, cards: [], last_id: 2 }
+}
+
+test "a card needs a name and a book, and can't contradict itself" {
+  expect card_problem(fixtures.card(" ? ", [1])) == :unsigned
+  expect card_problem(fixtures.card("Ann", [])) == :empty
+  expect card_problem(fixtures.card("Ann", [1, 2], [2])) == :contradictory
+  expect card_problem(fixtures.card("Ann", [], [2])) is none
+}
+
+test "a corrected card takes the place of the old one, and a removed card's id isn't used again" {
+  var shop = two_books()
+  shop.put_card(fixtures.card("Ann", [1]))
+  shop.put_card(fixtures.card("ANN", [1]))
+  expect shop.other_cards_by(shop.cards[0]) == [shop.cards[1]]
+  shop.put_card(Card { ..shop.cards[0], loved: ids([2]) })
+  shop.remove_card(4)
+  shop.put_card(fixtures.card("Bo", [1]))
+  expect shop.cards.map(it => (it.id, it.loved)) == [(3, ids([2])), (5, ids([1]))]
+}
+
+test "a book can't be added twice, but two authors can share a title" {
+  shop = two_books()
+  expect shop.book_problem(fixtures.book(unsaved, "EMMA.", "jane austen")) == :repeated
+  expect shop.book_problem(fixtures.book(unsaved, " ")) == :untitled
+  expect shop.book_problem(fixtures.book(unsaved, "Emma", "Kaoru Mori")) is none
+  expect shop.book_problem(shop.books[0]) is none
+}
+
+test "only a book that's on no card can be removed" {
+  var shop = two_books()
+  shop.put_card(fixtures.card("Ann", [], [1]))
+  for id in ids([1, 2]) { shop.remove_book(id) }
+
+  expect shop.books.map(it => it.title) == ["Emma"]
+  expect shop.without_lost_books(fixtures.card("Bo", [1, 2], [2])) == fixtures.card("Bo", [1])
+}
