@@ -6,6 +6,7 @@ import widgets/tooltips
 import ./customer/customer
 import ./customer/stones { Stones }
 import ./customer/wander { Wander }
+import ./desk/desk { Desk }
 import ./display
 import ./screens { Screen }
 
@@ -19,6 +20,7 @@ view Page() {
         match screens.current {
           :wandering => <Wander/>
           :crossing => <Stones/>
+          :bookselling => <Desk/>
         }
       </tabs.Panel>
     </main>

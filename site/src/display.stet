@@ -8,6 +8,7 @@ import ./store
 pub live shop_name = store.shop.name
 pub live web = Links(store.shop.cards)
 pub live catalog = browsing.on_display(store.shop.books, @web)
+pub live link_count = @catalog.sum(it => @web.neighbors(it.id).size) / 2
 pub live chart = Chart(@catalog.map(it => it.id), @web)
 
 live by_id = Map.of(@catalog, it => (it.id, it))

@@ -2,6 +2,7 @@
 pub table Screen | label: Str {
   wandering      | "Wander"
   crossing       | "Stepping stones"
+  bookselling    | "Bookseller"
 }
 
 pub var current = Screen.wandering

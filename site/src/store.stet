@@ -1,7 +1,13 @@
-// The shop as this browser keeps it.
+// The shop as this browser keeps it. package.stet keeps the customer's screens from using this.
 import storage
+import ./rules/regulars { Card }
 import ./sample/sample
 
 live saved = storage.slot("shop", sample.shop)
 
 pub live shop = @saved.value
+
+// Whether the browser kept the latest change.
+pub live is_saved = not @saved.has_failed
+
+pub fn put_card(card: Card) { @saved.change(it => it.put_card(card)) }

@@ -54,6 +54,7 @@ view Tally(step: Step) {
   </g>
 }
 
+// A star is a shortcut for the pointer. From the keyboard, the search fields reach the same books.
 view Star(book: Book, is_lit: Bool, on.pick) {
   place = display.chart.places.get(book.id) else return
   lines = wrapping.at_spaces(book.title, 20.0, word => F64(word.char_count()))
@@ -62,6 +63,7 @@ view Star(book: Book, is_lit: Bool, on.pick) {
     class="star cloth-{book.shelf.name}"
     class.lit={is_lit}
     class.rejected={customer.visit.rejected.has(book.id)}
+    role="presentation"
     data-title={book.title}
     on.click={on.pick()}
   >

@@ -1,0 +1,1 @@
+.book-list { display: grid; grid-template-columns: minmax(0, 1fr); gap: 0.35rem; }

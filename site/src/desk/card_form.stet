@@ -1,0 +1,79 @@
+// Copying a regular's card into the shop.
+import widgets/toasts
+import ../display
+import ../rules/regulars { Card }
+import ../rules/shops { card_problem, unsaved }
+import ../store
+import ./book_list { BookList }
+
+const blank = Card { id: unsaved, reader: "", loved: [], gave_up: [] }
+
+// It's kept here, so that a half-written card is still there after serving a customer.
+var new_card = blank
+
+pub view NewCard() {
+  var filed = 0
+
+  <CardForm
+    key={@filed}
+    heading="A new card"
+    card={edit @new_card}
+    takes_focus={@filed > 0}
+    on.filed={
+      @new_card = blank
+      @filed += 1
+    }
+  />
+}
+
+pub view CardForm(heading: Str, edit card: Card, takes_focus: Bool, on.filed, children: view()) {
+  var has_tried = false
+  var typed_loved = ""
+  var typed_gave_up = ""
+  live tidy = store.shop.without_lost_books(Card { ..@card, reader: @card.reader.trim() })
+  live problem = unpicked(@typed_loved)
+    else unpicked(@typed_gave_up)
+    else card_problem(@tidy).map(it => Text(it.message))
+  live others = store.shop.other_cards_by(@card)
+
+  fn submit() {
+    @has_tried = true
+    if @problem is not none { return }
+    file_card(copy @tidy)
+    on.filed()
+  }
+
+  <form class="index-card" aria-label={heading} on.submit={submit()}>
+    <h2>{heading}</h2>
+    <label>
+      <span class="eyebrow">"Reader's name"</span>
+      <input autocomplete="off" autofocus={takes_focus} value={edit @card.reader}/>
+    </label>
+    if @others.first() is some(other) {
+      <p class="repeat" role="status">
+        "{other.reader} already has {@others.size.with_noun("card", "cards")}. "
+        "They'll still count as one reader. If this is someone else, add an initial."
+      </p>
+    }
+    <BookList label="Loved" listed={edit @card.loved} typed={edit @typed_loved}/>
+    <BookList label="Gave up on" listed={edit @card.gave_up} typed={edit @typed_gave_up}/>
+    if @has_tried and @problem is some(problem) {
+      <p class="danger" role="alert">{problem}</p>
+    }
+    <footer><button class="primary">"File the card"</button> children()</footer>
+  </form>
+}
+
+fn unpicked(typed: Str) -> Text? {
+  if typed.is_blank() { none } else { "Pick a book for “{typed.trim()}”, or clear it." }
+}
+
+// A toast can outlast the desk, so it never names the reader or their books.
+fn file_card(card: Card) {
+  before = copy display.link_count
+  store.put_card(card)
+  if not store.is_saved { return }
+  gained = display.link_count - before
+  news = if gained > 0 { " It made {gained.with_noun("new link", "new links")}." } else { "" }
+  toasts.show("The card is filed.{news}", kind: :success)
+}

@@ -1,0 +1,19 @@
+// What the desk's tests do again and again.
+import test_tabs { BrowserTab, css }
+import ../small_shop { open_shop, pick, small_books }
+
+pub fn open_desk() -> BrowserTab {
+  tab = open_shop(small_books())
+  tab.click("Bookseller")
+  tab
+}
+
+pub fn enter_card(tab: BrowserTab, reader: Str, loved: [Str]) {
+  tab.type("Reader's name", reader)
+  for title in loved { pick(tab, "Loved", title) }
+
+  tab.click("File the card")
+}
+
+// The cards, the readers, the linked books and the links.
+pub fn totals(tab: BrowserTab) -> List<Text> { tab.texts(css(".stats dd")) }
