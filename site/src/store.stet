@@ -11,3 +11,5 @@ pub live shop = @saved.value
 pub live is_saved = not @saved.has_failed
 
 pub fn put_card(card: Card) { @saved.change(it => it.put_card(card)) }
+
+pub fn remove_card(id: Int) { @saved.change(it => it.remove_card(id)) }

@@ -1,13 +1,16 @@
 // The bookseller's side of the page.
+import widgets/dialog
 import ../display
 import ../store
+import ./card_box { CardBox }
 import ./card_form { NewCard }
 
 pub view Desk() {
-  <section class="stack">
+  <section class="stack desk">
     <h1 id="heading" tabindex="-1">"The bookseller's desk"</h1>
     <Totals/>
-    <NewCard/>
+    <div class="cards"><NewCard/><CardBox/></div>
+    <dialog.ConfirmDialog/>
   </section>
 }
 

@@ -58,6 +58,7 @@ fn invent_cards() -> List<Card> {
   // As in any shop, a few people have forgotten that they already left a card.
   for original in rng.sample(cards, 9) { cards.push(Card { ..original, id: cards.size + 1 }) }
 
+  rng.shuffle(edit cards)
   cards
 }
 
