@@ -1,5 +1,6 @@
 // The shop as this browser keeps it. package.stet keeps the customer's screens from using this.
 import storage
+import ./rules/books { Book, BookId }
 import ./rules/regulars { Card }
 import ./sample/sample
 
@@ -13,3 +14,7 @@ pub live is_saved = not @saved.has_failed
 pub fn put_card(card: Card) { @saved.change(it => it.put_card(card)) }
 
 pub fn remove_card(id: Int) { @saved.change(it => it.remove_card(id)) }
+
+pub fn put_book(book: Book) -> BookId { @saved.change(it => it.put_book(book)) }
+
+pub fn remove_book(id: BookId) { @saved.change(it => it.remove_book(id)) }

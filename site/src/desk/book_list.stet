@@ -6,10 +6,15 @@ import ../store
 
 const most_matches = 40
 
-// `typed` is what's in the field and hasn't yet been picked.
-pub view BookList(label: Str, edit listed: List<BookId>, edit typed: Text) {
+// `typed` is what's in the field and hasn't yet been picked. `on.new_title` asks for a book that
+// the shop doesn't have.
+pub view BookList(label: Str, edit listed: List<BookId>, edit typed: Text, on.new_title: Text) {
   live chosen = @listed.filter_map(id => store.shop.book(id)).map(option_for)
-  live found = browsing.search(store.shop.books, @typed).map(option_for)
+
+  fn choose(options: [Option]) {
+    @listed = options.filter_map(id_in)
+    if options.first_where(it => id_in(it) is none) is some(new) { on.new_title(new.label) }
+  }
 
   <div class="book-list">
     <p class="eyebrow">{label}</p>
@@ -17,19 +22,30 @@ pub view BookList(label: Str, edit listed: List<BookId>, edit typed: Text) {
       aria-label={label}
       placeholder="Type a title"
       chosen={@chosen}
-      options={@found[..min(@found.size, most_matches)]}
+      options={options_for(@typed)}
       on.search={@typed = value}
-      on.change={@listed = value.filter_map(id_in)}
+      on.change={choose(value)}
     >
       view row(option) {
-        <span>{option.label} " " <small class="muted">{author_of(option) else ""}</small></span>
+        if id_in(option) is some(id) {
+          <span>
+            {option.label} " " <small class="muted">{store.shop.book(id)?.author else ""}</small>
+          </span>
+        } else {
+          <em>"Add “{option.label}” as a new book"</em>
+        }
       }
     </MultiSelect>
   </div>
 }
 
+fn options_for(typed: Str) -> List<Option> {
+  var options = browsing.search(store.shop.books, typed).map(option_for)
+  options.truncate(most_matches)
+  if not typed.is_blank() { options.push(Option { value: "new", label: typed.trim() }) }
+  options
+}
+
 fn option_for(book: Book) -> Option { Option { value: "{Int(book.id)}", label: book.title } }
 
 fn id_in(option: Option) -> BookId? { BookId(try option.value.to_int()) }
-
-fn author_of(option: Option) -> Text? { store.shop.book(try id_in(option))?.author }

@@ -4,7 +4,11 @@ import ../display
 import ../rules/regulars { Card }
 import ../rules/shops { card_problem, unsaved }
 import ../store
+import ./book_form { BookDialog, new_book }
 import ./book_list { BookList }
+
+// A book on the card that the shop doesn't have yet.
+data NewTitle { title: Text, is_loved: Bool }
 
 const blank = Card { id: unsaved, reader: "", loved: [], gave_up: [] }
 
@@ -30,6 +34,7 @@ pub view CardForm(heading: Str, edit card: Card, takes_focus: Bool, on.filed, ch
   var has_tried = false
   var typed_loved = ""
   var typed_gave_up = ""
+  var adding: NewTitle? = none
   live tidy = store.shop.without_lost_books(Card { ..@card, reader: @card.reader.trim() })
   live problem = unpicked(@typed_loved)
     else unpicked(@typed_gave_up)
@@ -55,13 +60,31 @@ pub view CardForm(heading: Str, edit card: Card, takes_focus: Bool, on.filed, ch
         "They'll still count as one reader. If this is someone else, add an initial."
       </p>
     }
-    <BookList label="Loved" listed={edit @card.loved} typed={edit @typed_loved}/>
-    <BookList label="Gave up on" listed={edit @card.gave_up} typed={edit @typed_gave_up}/>
+    <BookList
+      label="Loved"
+      listed={edit @card.loved}
+      typed={edit @typed_loved}
+      on.new_title={@adding = NewTitle { title: value, is_loved: true }}
+    />
+    <BookList
+      label="Gave up on"
+      listed={edit @card.gave_up}
+      typed={edit @typed_gave_up}
+      on.new_title={@adding = NewTitle { title: value, is_loved: false }}
+    />
     if @has_tried and @problem is some(problem) {
       <p class="danger" role="alert">{problem}</p>
     }
-    <footer><button class="primary">"File the card"</button> children()</footer>
+    <footer>children() <button class="primary">"File the card"</button></footer>
   </form>
+  if @adding is some(new) {
+    <BookDialog
+      key={new.title}
+      book={new_book(new.title)}
+      on.saved={if new.is_loved { @card.loved.push(value) } else { @card.gave_up.push(value) }}
+      on.close={@adding = none}
+    />
+  }
 }
 
 fn unpicked(typed: Str) -> Text? {

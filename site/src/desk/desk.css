@@ -1,4 +1,4 @@
-.cards { display: grid; grid-template-columns: 22rem minmax(0, 1fr); align-items: start; gap: 2rem; }
+.filing { display: grid; grid-template-columns: 22rem minmax(0, 1fr); align-items: start; gap: 2rem; }
 
 .desk { --gap: 1.25rem; }
 .desk :global(.row-buttons) { display: inline-flex; }
@@ -6,5 +6,5 @@
 .desk :global(dialog.bare) { padding: 0; border: 0; background: none; }
 
 @media (width < 62rem) {
-  .cards { grid-template-columns: minmax(0, 1fr); }
+  .filing { grid-template-columns: minmax(0, 1fr); }
 }

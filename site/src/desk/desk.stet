@@ -1,15 +1,38 @@
 // The bookseller's side of the page.
 import widgets/dialog
+import widgets/tabs
 import ../display
 import ../store
 import ./card_box { CardBox }
 import ./card_form { NewCard }
+import ./stock { Stock }
+
+table Drawer | label: Str {
+  cards      | "Cards"
+  books      | "Books"
+}
 
 pub view Desk() {
+  var drawer = Drawer.cards
+
   <section class="stack desk">
     <h1 id="heading" tabindex="-1">"The bookseller's desk"</h1>
     <Totals/>
-    <div class="cards"><NewCard/><CardBox/></div>
+    <tabs.Tabs
+      id="drawers"
+      aria-label="Desk"
+      items={Drawer.all}
+      selected={@drawer}
+      on.select={@drawer = value}
+    >
+      view label(it) { {it.label} }
+    </tabs.Tabs>
+    <tabs.Panel id="drawers">
+      match @drawer {
+        :cards => <div class="filing"><NewCard/><CardBox/></div>
+        :books => <Stock/>
+      }
+    </tabs.Panel>
     <dialog.ConfirmDialog/>
   </section>
 }

@@ -1,0 +1,73 @@
+// Adding a book to the shop, or correcting one.
+import icons { Icon }
+import widgets/dialog
+import ../parts/cover { Cover }
+import ../parts/drawings { drawing_of }
+import ../rules/books { Book, BookId, Shelf }
+import ../rules/emblems { Emblem }
+import ../rules/shops { unsaved }
+import ../store
+
+pub fn new_book(title: Str) -> Book {
+  Book { id: BookId(unsaved), title, author: "", shelf: :other }
+}
+
+pub view BookDialog(book: Book, on.saved: BookId, on.close) {
+  var draft = copy book
+  var has_tried = false
+  live tidy = Book { ..@draft, title: @draft.title.trim(), author: @draft.author.trim() }
+  live problem = store.shop.book_problem(@tidy)
+  live heading = if book.id == BookId(unsaved) { "A new book" } else { "Correct a book" }
+
+  fn submit() {
+    @has_tried = true
+    if @problem is not none { return }
+    on.saved(store.put_book(copy @tidy))
+    on.close()
+  }
+
+  <dialog.AlertDialog class="book-dialog" aria-label={@heading} on.close={on.close()}>
+    <form on.submit={submit()}>
+      <h2>{@heading}</h2>
+      <div class="beside-cover">
+        <div class="stack">
+          <label>"Title" <input autocomplete="off" value={edit @draft.title}/></label>
+          <label>"Author" <input autocomplete="off" value={edit @draft.author}/></label>
+          <label>
+            "Shelf"
+            <select value={edit @draft.shelf}>
+              for shelf in Shelf.all { <option value={shelf.name}>{shelf.label}</option> }
+            </select>
+          </label>
+        </div>
+        <Cover book={@tidy}/>
+      </div>
+      <label>"A line for customers" <input autocomplete="off" value={edit @draft.note}/></label>
+      <EmblemPicker chosen={edit @draft.emblem}/>
+      if @has_tried and @problem is some(problem) {
+        <p class="danger" role="alert">{problem.message}</p>
+      }
+      <footer>
+        <button type="button" on.click={on.close()}>"Cancel"</button>
+        <button class="primary">"Save the book"</button>
+      </footer>
+    </form>
+  </dialog.AlertDialog>
+}
+
+view EmblemPicker(edit chosen: Emblem) {
+  <div class="emblems" role="radiogroup" aria-label="Emblem on the cover">
+    for emblem in Emblem.all {
+      <label>
+        <input
+          type="radio"
+          name="emblem"
+          aria-label={emblem.name}
+          checked={@chosen == emblem}
+          on.change={@chosen = emblem}
+        />
+        <Icon name={drawing_of(emblem)}/>
+      </label>
+    }
+  </div>
+}

@@ -1,0 +1,77 @@
+// Every book that the shop knows of, including those that customers can't see yet.
+import fields
+import extra/data_table { DataTable, actions_column, column }
+import widgets/dialog
+import ../display
+import ../rules/books { Book, BookId }
+import ../rules/regulars { gather }
+import ../store
+import ./book_form { BookDialog, new_book }
+import ./row_buttons { RowButtons }
+
+pub data BookRow {
+  id: Int,
+  title: Text,
+  author: Text,
+  shelf: Text,
+  loved: Int,
+  gave_up: Int,
+  links: Int,
+}
+
+pub BookRow is fields.Fields
+
+pub view Stock() {
+  var open: Book? = none
+  live rows = book_rows()
+  live columns = [
+    column("title", "Book"),
+    column("author", "By"),
+    column("shelf", "On shelf", filter: true),
+    column("loved", "Loved by", numeric: true),
+    column("gave_up", "Gave up", numeric: true),
+    column("links", "Links", numeric: true),
+    actions_column("Change", width: 96),
+  ]
+  live table = data_table.table(@rows, row => "{row.id}", @columns, default_sort: "title")
+
+  <DataTable table={@table} label="Books" empty="There are no books yet.">
+    view buttons() {
+      <button class="primary" on.click={@open = new_book("")}>"Add a book"</button>
+    }
+    view cell(row, field) {
+      if field == "actions" {
+        <RowButtons
+          name={row.title}
+          can_remove={row.loved + row.gave_up == 0}
+          on.correct={@open = store.shop.book(BookId(row.id))}
+          on.remove={await remove(row)}
+        />
+      } else {
+        {@table.cell_text(row, field)}
+      }
+    }
+  </DataTable>
+  if @open is some(book) {
+    <BookDialog key={book.id} book={book} on.close={@open = none}/>
+  }
+}
+
+fn remove(row: BookRow) {
+  if await dialog.confirm("Remove {row.title}?", accept: "Remove", is_destructive: true) {
+    store.remove_book(BookId(row.id))
+  }
+}
+
+fn book_rows() -> List<BookRow> {
+  tastes = gather(store.shop.cards).values()
+  store.shop.books.map(book => BookRow {
+    id: Int(book.id),
+    title: book.title,
+    author: book.author,
+    shelf: book.shelf.label,
+    loved: tastes.count(taste => taste.loved.has(book.id)),
+    gave_up: tastes.count(taste => taste.abandoned(book.id)),
+    links: display.web.neighbors(book.id).size,
+  })
+}

@@ -1,0 +1,61 @@
+import test_tabs { BrowserTab, css, role }
+import ../small_shop { pick }
+import ./clerk { open_desk, totals }
+
+with test_tabs
+
+// A book's author, shelf, fans, readers who gave up, and links.
+fn row_of(tab: BrowserTab, title: Str) -> List<Text> {
+  copy tab.texts(css("tr:has([aria-label='Correct {title}']) > *"))[1..6]
+}
+
+test "the list of books counts readers and not cards" {
+  tab = open_desk()
+  tab.click(role(:tab, "Books"))
+  expect row_of(tab, "Ulysses") == ["", "Other", "4", "3", "2"]
+  expect row_of(tab, "Secret") == ["", "Other", "2", "0", "0"]
+}
+
+test "a title that the shop lacks is added without leaving the card" {
+  tab = open_desk()
+  tab.type("Reader's name", "Ivy")
+  pick(tab, "Loved", "Oops")
+  tab.click("Cancel")
+  pick(tab, "Gave up on", "Eat, Pray, Love")
+  tab.type("Author", "Elizabeth Gilbert")
+  tab.type("Shelf", "Nonfiction")
+  tab.click("Save the book")
+  expect tab.count(css(".chip")) == 1
+  tab.click("File the card")
+  tab.click(role(:tab, "Books"))
+  expect row_of(tab, "Eat, Pray, Love") == ["Elizabeth Gilbert", "Nonfiction", "0", "1", "0"]
+  expect totals(tab) == ["36", "31", "7 of 9", "12"]
+}
+
+test "a corrected book keeps its links" {
+  tab = open_desk()
+  tab.click(role(:tab, "Books"))
+  tab.click("Correct Emma")
+  tab.type("Title", "dune")
+  tab.click("Save the book")
+  expect tab.is_visible("The shop already has that book.")
+  tab.type("Title", "Persuasion")
+  tab.click("anchor")
+  tab.click("Save the book")
+  expect tab.stored(:local, "shop") is some(saved) and saved.contains(`"emblem":"anchor"`)
+  tab.click("Wander")
+  tab.click("Start from Persuasion")
+  expect tab.texts(css(".next-book h3")) == ["Rebecca", "Dune", "Hype"]
+}
+
+test "only a book that's on no card can be removed" {
+  tab = open_desk()
+  tab.click(role(:tab, "Books"))
+  tab.click("Add a book")
+  tab.type("Title", "Typo")
+  tab.click("Save the book")
+  expect totals(tab)[2] == "7 of 9" and not tab.is_visible("Remove Secret")
+  tab.click("Remove Typo")
+  tab.click(css("dialog button", text: "Remove"))
+  expect totals(tab)[2] == "7 of 8"
+}
