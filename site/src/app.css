@@ -22,7 +22,10 @@
 
 .next-customer { color: var(--gilt); font-size: 0.85rem; text-decoration: underline; text-underline-offset: 3px; }
 
-main { width: min(var(--page-width), 100% - 2rem); margin: 0 auto; padding: 1.5rem 0 3rem; }
+main { width: min(var(--page-width), 100% - 2rem); margin: 0 auto; padding: 1.5rem 0 2rem; }
+
+.nothing-linked { display: grid; justify-items: center; gap: 1rem; padding-block: 5rem; text-align: center; }
+.small-print { padding: 0 1rem 2rem; color: var(--muted-foreground); font-size: 0.85rem; text-align: center; }
 
 @media (width < 56rem) {
   .masthead { display: grid; grid-template-columns: minmax(0, 1fr) auto; column-gap: 0.5rem; }

@@ -8,6 +8,7 @@ import ./customer/stones { Stones }
 import ./customer/wander { Wander }
 import ./desk/desk { Desk }
 import ./display
+import ./rules/links { several }
 import ./screens { Screen }
 
 const config = site.Config { base: "./" }
@@ -18,12 +19,14 @@ view Page() {
     <main>
       <tabs.Panel id="screens">
         match screens.current {
+          :wandering | :crossing if display.catalog.is_empty() => <NothingLinked/>
           :wandering => <Wander/>
           :crossing => <Stones/>
           :bookselling => <Desk/>
         }
       </tabs.Panel>
     </main>
+    <SmallPrint/>
     <toasts.ToastList/>
     <tooltips.Tooltips/>
   </div>
@@ -52,6 +55,28 @@ view Masthead() {
       "New customer"
     </button>
   </header>
+}
+
+view NothingLinked() {
+  <section class="nothing-linked">
+    <h1>"No book leads to another just yet"</h1>
+    <p class="lede">
+      "Two books are linked once {several} different readers have loved both. "
+      "Leave a card with the bookseller, and yours may be the one that does it."
+    </p>
+  </section>
+}
+
+view SmallPrint() {
+  <footer class="small-print">
+    <p>
+      "A link takes {several} different readers, and each counts once, however many cards they leave. "
+      "You're shown how many, and never who."
+    </p>
+    if display.is_sample {
+      <p>"This is a sample shop. Its books are real, and its readers are invented."</p>
+    }
+  </footer>
 }
 
 fn next_customer() {

@@ -1,4 +1,6 @@
 // Which screen is showing. It isn't in the address, so the page works on any host, in any folder.
+import ./desk/lock
+
 pub table Screen | label: Str {
   wandering      | "Wander"
   crossing       | "Stepping stones"
@@ -7,4 +9,7 @@ pub table Screen | label: Str {
 
 pub var current = Screen.wandering
 
-pub fn show(screen: Screen) { @current = screen }
+pub fn show(screen: Screen) {
+  if screen != @current { lock.close() }
+  @current = screen
+}

@@ -2,6 +2,7 @@
 import storage
 import ./rules/books { Book, BookId }
 import ./rules/regulars { Card }
+import ./rules/shops { Shop }
 import ./sample/sample
 
 live saved = storage.slot("shop", sample.shop)
@@ -10,6 +11,8 @@ pub live shop = @saved.value
 
 // Whether the browser kept the latest change.
 pub live is_saved = not @saved.has_failed
+
+pub fn replace_shop(other: Shop) { @saved.set(other) }
 
 pub fn put_card(card: Card) { @saved.change(it => it.put_card(card)) }
 

@@ -36,7 +36,7 @@ pub view CardBox() {
           "actions" => <RowButtons
             name="{row.reader}'s card"
             on.correct={@correcting = store.shop.cards.first_where(it => it.id == row.id)}
-            on.remove={await remove(row)}
+            on.remove={store.remove_card(row.id)}
           />
           else => <span class="titles">{@table.cell_text(row, field)}</span>
         }
@@ -56,14 +56,6 @@ view Correction(card: Card, on.close) {
       <button type="button" on.click={on.close()}>"Cancel"</button>
     </CardForm>
   </dialog.AlertDialog>
-}
-
-fn remove(row: CardRow) {
-  question = "Remove {row.reader}'s card?"
-  detail = "Any link that's left with too few readers goes with it."
-  if await dialog.confirm(question, detail: detail, accept: "Remove", is_destructive: true) {
-    store.remove_card(row.id)
-  }
 }
 
 // The newest comes first. A card is a repeat if its reader has an earlier one.

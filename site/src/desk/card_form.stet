@@ -15,6 +15,8 @@ const blank = Card { id: unsaved, reader: "", loved: [], gave_up: [] }
 // It's kept here, so that a half-written card is still there after serving a customer.
 var new_card = blank
 
+pub fn discard_new_card() { @new_card = blank }
+
 pub view NewCard() {
   var filed = 0
 
@@ -24,7 +26,7 @@ pub view NewCard() {
     card={edit @new_card}
     takes_focus={@filed > 0}
     on.filed={
-      @new_card = blank
+      discard_new_card()
       @filed += 1
     }
   />

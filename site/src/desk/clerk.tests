@@ -8,6 +8,12 @@ pub fn open_desk() -> BrowserTab {
   tab
 }
 
+pub fn unlock(tab: BrowserTab, code: Str = "4321") {
+  tab.click("Bookseller")
+  tab.type("Desk code", code)
+  tab.click("Unlock")
+}
+
 pub fn enter_card(tab: BrowserTab, reader: Str, loved: [Str]) {
   tab.type("Reader's name", reader)
   for title in loved { pick(tab, "Loved", title) }

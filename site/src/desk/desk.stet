@@ -1,10 +1,13 @@
 // The bookseller's side of the page.
+import icons { Icon }
 import widgets/dialog
 import widgets/tabs
 import ../display
 import ../store
 import ./card_box { CardBox }
 import ./card_form { NewCard }
+import ./founding { SampleNotice }
+import ./lock { Guarded }
 import ./stock { Stock }
 
 table Drawer | label: Str {
@@ -12,11 +15,21 @@ table Drawer | label: Str {
   books      | "Books"
 }
 
-pub view Desk() {
+pub view Desk() { <Guarded><OpenDesk/></Guarded> }
+
+view OpenDesk() {
   var drawer = Drawer.cards
 
   <section class="stack desk">
-    <h1 id="heading" tabindex="-1">"The bookseller's desk"</h1>
+    <header class="row">
+      <h1>"The bookseller's desk"</h1>
+      if not display.is_sample {
+        <button class="end" on.click={lock.close()}>
+          <Icon name={icons.lock}/>"Lock the desk"
+        </button>
+      }
+    </header>
+    if display.is_sample { <SampleNotice/> }
     <Totals/>
     <tabs.Tabs
       id="drawers"

@@ -1,7 +1,19 @@
 // The two buttons at the end of a table's row.
 import icons { Icon }
+import widgets/dialog
 
 pub view RowButtons(name: Str, can_remove: Bool = true, on.correct, on.remove) {
+  var is_asking = false
+
+  // A task ends with its view, so the question doesn't wait for whoever unlocks the desk next.
+  task ask {
+    run while @is_asking
+
+    is_sure = await dialog.confirm("Remove {name}?", accept: "Remove", is_destructive: true)
+    if is_sure { await on.remove() }
+    @is_asking = false
+  }
+
   <span class="row-buttons">
     <button
       class="ghost icon small"
@@ -16,7 +28,7 @@ pub view RowButtons(name: Str, can_remove: Bool = true, on.correct, on.remove) {
         class="ghost icon small"
         aria-label="Remove {name}"
         data-tip="Remove"
-        on.click={await on.remove()}
+        on.click={@is_asking = true}
       >
         <Icon name={icons.trash_2}/>
       </button>

@@ -1,7 +1,6 @@
 // Every book that the shop knows of, including those that customers can't see yet.
 import fields
 import extra/data_table { DataTable, actions_column, column }
-import widgets/dialog
 import ../display
 import ../rules/books { Book, BookId }
 import ../rules/regulars { gather }
@@ -45,7 +44,7 @@ pub view Stock() {
           name={row.title}
           can_remove={row.loved + row.gave_up == 0}
           on.correct={@open = store.shop.book(BookId(row.id))}
-          on.remove={await remove(row)}
+          on.remove={store.remove_book(BookId(row.id))}
         />
       } else {
         {@table.cell_text(row, field)}
@@ -54,12 +53,6 @@ pub view Stock() {
   </DataTable>
   if @open is some(book) {
     <BookDialog key={book.id} book={book} on.close={@open = none}/>
-  }
-}
-
-fn remove(row: BookRow) {
-  if await dialog.confirm("Remove {row.title}?", accept: "Remove", is_destructive: true) {
-    store.remove_book(BookId(row.id))
   }
 }
 

@@ -12,6 +12,7 @@ pub data Shop is Json {
   books: List<Book>,
   cards: List<Card>,
   last_id: Int,  // Ids are never used again, so a customer's rejection can't pass to another book.
+  code: Text? = none,  // It unlocks the desk. Only the sample shop has none.
 }
 
 pub table CardProblem | message: Str {

@@ -1,0 +1,79 @@
+// Going from the sample shop to a real one.
+import widgets/dialog
+import ../customer/customer
+import ../rules/shops { Shop }
+import ../store
+import ./card_form
+import ./lock
+
+const shortest_code = 4
+
+// A trail or a half-written card would mean other books in another shop, so they go too.
+pub fn move_to(shop: Shop) {
+  store.replace_shop(shop)
+  customer.leave()
+  card_form.discard_new_card()
+}
+
+pub view SampleNotice() {
+  var is_asking = false
+
+  <div class="notice">
+    <p>
+      <strong>"This is a sample shop, with invented readers. "</strong>
+      "Its desk is open to anyone, so keep real cards for a shop of your own, which locks."
+    </p>
+    <button on.click={@is_asking = true}>"Start your own shop"</button>
+  </div>
+  if @is_asking { <Founding on.close={@is_asking = false}/> }
+}
+
+view Founding(on.close) {
+  var name = ""
+  var code = ""
+  var code_again = ""
+  var keeps_books = true
+  var has_tried = false
+  live problem = problem_with(@name, @code, @code_again)
+
+  fn submit() {
+    @has_tried = true
+    if @problem is not none { return }
+    var shop = Shop { ..store.shop, name: @name.trim(), cards: [], code: @code }
+    if not @keeps_books { shop.books.clear() }
+    lock.open_with(@code)
+    move_to(shop)
+  }
+
+  <dialog.AlertDialog aria-label="Your own shop" on.close={on.close()}>
+    <form on.submit={submit()}>
+      <h2>"Your own shop"</h2>
+      <p class="muted">"It takes the sample's place, and starts with no cards."</p>
+      <label>"Shop's name" <input autocomplete="off" value={edit @name}/></label>
+      <label>"Desk code" <input type="password" autocomplete="off" value={edit @code}/></label>
+      <label>
+        "The code again" <input type="password" autocomplete="off" value={edit @code_again}/>
+      </label>
+      <small class="muted">
+        "The code keeps customers away from the cards. "
+        "It's stored unencrypted in this browser, so don't use a password that matters."
+      </small>
+      <label><input type="checkbox" checked={edit @keeps_books}/>"Keep the list of books"</label>
+      if @has_tried and @problem is some(problem) { <p class="danger" role="alert">{problem}</p> }
+      <footer>
+        <button type="button" on.click={on.close()}>"Cancel"</button>
+        <button class="primary">"Open the shop"</button>
+      </footer>
+    </form>
+  </dialog.AlertDialog>
+}
+
+fn problem_with(name: Str, code: Str, code_again: Str) -> Text? {
+  if name.is_blank() { return "The shop needs a name." }
+  if code.char_count() < shortest_code {
+    return "The code needs {shortest_code} characters or more."
+  }
+
+  if code != code_again { return "The two codes differ." }
+  none
+}

@@ -1,0 +1,28 @@
+import test_tabs { css, open_tab }
+import ./clerk { enter_card, totals, unlock }
+
+with test_tabs
+
+test "a new shop starts with nothing linked, and its third reader makes the first link" {
+  tab = open_tab("/")
+  tab.click("Start from Piranesi")
+  tab.click("Bookseller")
+  tab.click("Start your own shop")
+  tab.type("Shop's name", "Owl & Inkpot")
+  tab.type("Desk code", "4321")
+  tab.type("The code again", "4312")
+  tab.click("Open the shop")
+  expect tab.is_visible("The two codes differ.")
+  tab.type("The code again", "4321")
+  tab.click("Open the shop")
+  expect totals(tab) == ["0", "0", "0 of 68", "0"]
+
+  for reader in ["Ann", "Bo"] { enter_card(tab, reader, ["piranesi", "circe"]) }
+
+  tab.click("Wander")
+  expect tab.is_visible("No book leads to another just yet")
+  unlock(tab)
+  enter_card(tab, "Cy", ["piranesi", "circe", "dune"])
+  tab.click("Wander")
+  expect tab.count(css(".bookshelf button")) == 2 and tab.is_visible("Owl & Inkpot")
+}

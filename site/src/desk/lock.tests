@@ -1,0 +1,45 @@
+import test_tabs { BrowserTab, open_tab, wait }
+import ../small_shop { locked_books, open_shop }
+import ./clerk { unlock }
+
+with test_tabs
+
+fn shows_cards(tab: BrowserTab) -> Bool { tab.screen().contains("Gus 1") }
+
+test "the cards only show for the right code, and only in that tab" {
+  tab = open_shop(locked_books())
+  for wrong in ["", "1234"] {
+    unlock(tab, wrong)
+    expect tab.is_visible("That isn't the code.") and not shows_cards(tab)
+  }
+
+  unlock(tab)
+  expect shows_cards(tab)
+  other = open_tab("/")
+  other.click("Bookseller")
+  expect not shows_cards(other)
+}
+
+test "every way of leaving the desk locks it" {
+  tab = open_shop(locked_books())
+  for way_out in ["Lock the desk", "Wander", "Stepping stones", "New customer"] {
+    unlock(tab)
+    tab.click(way_out)
+    tab.click("Bookseller")
+    expect not shows_cards(tab)
+  }
+}
+
+test "the desk locks three minutes after the last touch, even in the middle of a question" {
+  tab = open_shop(locked_books())
+  unlock(tab)
+  wait(2m)
+  tab.click("Remove Gus 1's card")
+  wait(170s)
+  expect shows_cards(tab)
+  wait(11s)
+  expect not shows_cards(tab)
+
+  unlock(tab)
+  expect shows_cards(tab) and not tab.is_visible("Remove Gus 1's card?")
+}
