@@ -9,10 +9,20 @@ live saved = storage.slot("shop", sample.shop)
 
 pub live shop = @saved.value
 
+// Whether the sample is standing in for a saved shop that can't be read.
+pub live is_damaged = @saved.is_unreadable
+
 // Whether the browser kept the latest change.
 pub live is_saved = not @saved.has_failed
 
 pub fn replace_shop(other: Shop) { @saved.set(other) }
+
+pub fn rename(name: Str, code: Str) {
+  @saved.change(it => {
+    it.name = name
+    it.code = code
+  })
+}
 
 pub fn put_card(card: Card) { @saved.change(it => it.put_card(card)) }
 

@@ -54,3 +54,15 @@ test "two tabs can both enter cards, and neither loses the other's" {
   enter_card(second, "Jo", ["dune"])
   expect totals(first)[..2] == ["37", "32"] and totals(second) == totals(first)
 }
+
+test "a card that the browser can't save isn't called filed, and isn't lost" {
+  tab = open_desk()
+  tab.set_storage_full(true)
+  enter_card(tab, "Ivy", ["emma"])
+  expect not tab.is_visible("The card is filed.")
+  tab.set_storage_full(false)
+  enter_card(tab, "Jo", ["emma"])
+  tab.reload()
+  tab.click("Bookseller")
+  expect totals(tab)[0] == "37"
+}

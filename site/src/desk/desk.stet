@@ -4,6 +4,7 @@ import widgets/dialog
 import widgets/tabs
 import ../display
 import ../store
+import ./back_room { BackRoom }
 import ./card_box { CardBox }
 import ./card_form { NewCard }
 import ./founding { SampleNotice }
@@ -13,6 +14,7 @@ import ./stock { Stock }
 table Drawer | label: Str {
   cards      | "Cards"
   books      | "Books"
+  back_room  | "Back room"
 }
 
 pub view Desk() { <Guarded><OpenDesk/></Guarded> }
@@ -29,6 +31,11 @@ view OpenDesk() {
         </button>
       }
     </header>
+    if store.is_damaged {
+      <p class="alert danger">
+        "The saved shop can't be read. Start your own shop again, and restore a backup."
+      </p>
+    }
     if display.is_sample { <SampleNotice/> }
     <Totals/>
     <tabs.Tabs
@@ -44,6 +51,7 @@ view OpenDesk() {
       match @drawer {
         :cards => <div class="filing"><NewCard/><CardBox/></div>
         :books => <Stock/>
+        :back_room => <BackRoom/>
       }
     </tabs.Panel>
     <dialog.ConfirmDialog/>

@@ -5,6 +5,7 @@ import ../rules/shops { Shop }
 import ../store
 import ./card_form
 import ./lock
+import ../display
 
 const shortest_code = 4
 
@@ -25,11 +26,12 @@ pub view SampleNotice() {
     </p>
     <button on.click={@is_asking = true}>"Start your own shop"</button>
   </div>
-  if @is_asking { <Founding on.close={@is_asking = false}/> }
+  if @is_asking { <ShopDialog on.close={@is_asking = false}/> }
 }
 
-view Founding(on.close) {
-  var name = ""
+// Names a shop and sets its code. If that's the sample, it becomes a real shop with no cards.
+pub view ShopDialog(on.close) {
+  var name = if display.is_sample { "" } else { display.shop_name }
   var code = ""
   var code_again = ""
   var keeps_books = true
@@ -39,16 +41,27 @@ view Founding(on.close) {
   fn submit() {
     @has_tried = true
     if @problem is not none { return }
-    var shop = Shop { ..store.shop, name: @name.trim(), cards: [], code: @code }
-    if not @keeps_books { shop.books.clear() }
     lock.open_with(@code)
-    move_to(shop)
+    if display.is_sample {
+      var shop = Shop { ..store.shop, name: @name.trim(), cards: [], code: @code }
+      if not @keeps_books { shop.books.clear() }
+      move_to(shop)
+    } else {
+      store.rename(copy @name.trim(), copy @code)
+    }
+
+    on.close()
   }
 
   <dialog.AlertDialog aria-label="Your own shop" on.close={on.close()}>
     <form on.submit={submit()}>
       <h2>"Your own shop"</h2>
-      <p class="muted">"It takes the sample's place, and starts with no cards."</p>
+      if display.is_sample {
+        <p class="muted">"It takes the sample's place, and starts with no cards."</p>
+        <label>
+          <input type="checkbox" checked={edit @keeps_books}/>"Keep the sample's list of books"
+        </label>
+      }
       <label>"Shop's name" <input autocomplete="off" value={edit @name}/></label>
       <label>"Desk code" <input type="password" autocomplete="off" value={edit @code}/></label>
       <label>
@@ -58,11 +71,12 @@ view Founding(on.close) {
         "The code keeps customers away from the cards. "
         "It's stored unencrypted in this browser, so don't use a password that matters."
       </small>
-      <label><input type="checkbox" checked={edit @keeps_books}/>"Keep the list of books"</label>
       if @has_tried and @problem is some(problem) { <p class="danger" role="alert">{problem}</p> }
       <footer>
         <button type="button" on.click={on.close()}>"Cancel"</button>
-        <button class="primary">"Open the shop"</button>
+        <button class="primary">
+          if display.is_sample { "Open the shop" } else { "Save" }
+        </button>
       </footer>
     </form>
   </dialog.AlertDialog>

@@ -1,0 +1,88 @@
+// Looking after the shop as a whole.
+import browser
+import uploads
+import widgets/dialog
+import widgets/toasts
+import ../display
+import ../rules/backups
+import ../rules/shops { Shop }
+import ../sample/sample
+import ../store
+import ./founding { ShopDialog, move_to }
+
+pub view BackRoom() {
+  var is_renaming = false
+  var replacement: Shop? = none
+
+  task ask_before_replacing {
+    run while @replacement is not none
+
+    shop = copy (@replacement else return)
+    if await confirm_move(shop) { move_to(shop) }
+    @replacement = none
+  }
+
+  action open_backup(file: File) {
+    restart if running
+
+    text = await Files.read_text(file)
+    @replacement = if text is some(it) { backups.restore(store.shop, it) } else { none }
+    if @replacement is none {
+      toasts.show("That file isn't a sound backup, so nothing has changed.", kind: :error)
+    }
+  }
+
+  <ul class="list">
+    <li>
+      <div>
+        "Backup"
+        <small>
+          "The shop lives only in this browser. The file has everyone's cards, so keep it private."
+        </small>
+      </div>
+      <button on.click={Files.download(File([backups.write(store.shop)], "bookshop.json"))}>
+        "Download a backup"
+      </button>
+    </li>
+    // Real cards mustn't be restored to the sample's desk, which has no lock.
+    if not display.is_sample {
+      <li>
+        <div>
+          "Restore"<small>"Replaces the books and the cards with those in a backup."</small>
+        </div>
+        <uploads.FileButton
+          accept=".json"
+          multiple={false}
+          on.files={for file in value { open_backup(file) }}
+        >
+          "Choose a backup"
+        </uploads.FileButton>
+      </li>
+      <li>
+        <div>
+          "Name and code"<small>"The name that customers see, and the code for this desk."</small>
+        </div>
+        <button on.click={@is_renaming = true}>"Change them"</button>
+      </li>
+    }
+    <li>
+      <div>
+        "Start again"<small>"Erases this shop, and brings back the sample as it first was."</small>
+      </div>
+      <button class="danger" on.click={@replacement = sample.shop}>"Erase the shop"</button>
+    </li>
+  </ul>
+  if @is_renaming { <ShopDialog on.close={@is_renaming = false}/> }
+}
+
+fn confirm_move(shop: Shop) -> Bool {
+  lost = store.shop.cards.size.with_noun("card", "cards")
+  gained = if shop.code is none { "the sample" } else { "the backup's {shop.cards.size}" }
+  question = "Replace this shop's {lost} with {gained}?"
+  await dialog.confirm(
+    question,
+    detail: "This can't be undone.",
+    accept: "Replace",
+    is_destructive: true,
+  )
+}

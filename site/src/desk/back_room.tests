@@ -1,0 +1,68 @@
+import test_tabs { BrowserTab, css, open_tab }
+import ../rules/backups
+import ../small_shop { locked_books, open_shop, small_books }
+import ./clerk { enter_card, totals, unlock }
+
+with test_tabs
+
+fn open_back_room() -> BrowserTab {
+  tab = open_shop(locked_books())
+  unlock(tab)
+  enter_card(tab, "Ivy", ["emma"])
+  tab.click("Back room")
+  tab
+}
+
+fn choose_file(tab: BrowserTab, text: Str) {
+  tab.add_file("backup.json", "application/json", text.bytes)
+  tab.type(css("input[type=file]"), "backup.json")
+}
+
+test "restoring a backup asks first, and leaves the desk's lock as it was" {
+  tab = open_back_room()
+  tab.click("Download a backup")
+  expect tab.downloads().size == 1
+  choose_file(tab, backups.write(small_books()))
+  expect tab.is_visible("Replace this shop's 36 cards with the backup's 35?")
+  tab.click("Replace")
+  expect totals(tab)[0] == "35"
+  tab.reload()
+  tab.click("Bookseller")
+  expect tab.is_visible("Unlock")
+}
+
+test "a file that isn't a backup changes nothing" {
+  tab = open_back_room()
+  choose_file(tab, "Dear diary")
+  expect tab.is_visible("That file isn't a sound backup, so nothing has changed.")
+  expect totals(tab)[0] == "36"
+}
+
+test "changing the code keeps the cards" {
+  tab = open_back_room()
+  tab.click("Change them")
+  for field in ["Desk code", "The code again"] { tab.type(field, "9999") }
+
+  tab.click("Save")
+  tab.click("Wander")
+  unlock(tab)
+  expect tab.is_visible("That isn't the code.")
+  unlock(tab, "9999")
+  expect totals(tab)[0] == "36" and tab.is_visible("Small Books")
+}
+
+test "erasing the shop asks first, and brings back the sample" {
+  tab = open_back_room()
+  for (answer, cards) in [("Cancel", "36"), ("Replace", "324")] {
+    tab.click("Erase the shop")
+    tab.click(answer)
+    expect totals(tab)[0] == cards
+  }
+}
+
+test "the desk says when the saved shop can't be read" {
+  tab = open_tab("/")
+  tab.store(:local, "shop", "scribble")
+  tab.click("Bookseller")
+  expect tab.has_text(css(".alert"), "can't be read")
+}
