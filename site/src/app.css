@@ -33,3 +33,8 @@ main { width: min(var(--page-width), 100% - 2rem); margin: 0 auto; padding: 1.5r
   .masthead :global([role="tablist"]) { grid-area: 2 / 1 / 3 / 3; margin: 0; }
   .masthead :global([role="tab"]) { flex: auto; justify-content: center; padding-inline: 0.6rem; }
 }
+
+@media print {
+  .masthead { --gilt: black; background: none; color: black; }
+  .masthead :global([role="tablist"]), .next-customer { display: none; }
+}

@@ -44,6 +44,11 @@ text {
 .legend li { margin: 0; }
 .legend li::before { content: "● " / ""; color: oklch(0.76 0.13 var(--hue)); }
 
+/* On a phone, the zoom buttons would cover a corner of the map. */
+@media (width < 48rem) {
+  .sky { margin-bottom: 2.75rem; }
+}
+
 @media print {
   .map { display: none; }
 }

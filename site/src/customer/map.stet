@@ -10,7 +10,9 @@ pub view ShopMap(hint: Str, route: [Step] = [], lit: [BookId] = [], on.pick: Boo
   chart = display.chart
 
   <section class="map">
-    <header><h2>"The whole shop"</h2><p>{hint}</p></header>
+    <header>
+      <h2>"The whole shop"</h2><p>{hint} <span class="narrow-only">" Pinch to zoom in."</span></p>
+    </header>
     <Zoomable label="Map of the shop">
       <svg
         class="sky"

@@ -12,3 +12,7 @@ h1 em { color: var(--ribbon); }
 
 .verdict { display: flex; flex-wrap: wrap; align-items: center; justify-content: space-between; gap: 0.5rem; min-height: 2.4rem; }
 .verdict p { font: 700 1.3rem/1.2 var(--font-heading); }
+
+@media print {
+  .ends, .tools, .stones :global(button) { display: none; }
+}

@@ -1,4 +1,5 @@
 // Choosing the two ends of a reading path.
+import icons { Icon }
 import ../display
 import ../rules/books { Book, BookId }
 import ../rules/browsing
@@ -32,7 +33,17 @@ pub view Stones() {
         on.pick={customer.make(:set_daunting(value))}
       />
     </div>
-    <div class="verdict"><p role="status">{verdict()}</p><Paces/></div>
+    <div class="verdict">
+      <p role="status">{verdict()}</p>
+      <div class="row tools">
+        <Paces/>
+        if customer.path is not none {
+          <button class="ghost" on.click={Window.print()}>
+            <Icon name={icons.printer}/>"Print"
+          </button>
+        }
+      </div>
+    </div>
     <River/>
   </section>
   <RejectedPile/>

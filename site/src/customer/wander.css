@@ -4,7 +4,7 @@
 .in-hand { gap: 1.25rem; }
 .about { gap: 0.35rem; }
 .about h1 { font-size: 1.8rem; }
-.about button { justify-self: start; margin-top: 0.5rem; }
+.about button { justify-self: start; height: auto; margin-top: 0.5rem; white-space: normal; }
 .about .note { font-size: 1.1rem; }
 
 .stand {

@@ -62,7 +62,7 @@ pub view ShopDialog(on.close) {
           <input type="checkbox" checked={edit @keeps_books}/>"Keep the sample's list of books"
         </label>
       }
-      <label>"Shop's name" <input autocomplete="off" value={edit @name}/></label>
+      <label>"Shop's name" <input autofocus autocomplete="off" value={edit @name}/></label>
       <label>"Desk code" <input type="password" autocomplete="off" value={edit @code}/></label>
       <label>
         "The code again" <input type="password" autocomplete="off" value={edit @code_again}/>
