@@ -34,6 +34,8 @@ test "each rejected stone is gone round, until there's no way left" {
   expect titles(tab) == ["Emma", "Dune", "Circe", "Dubliners", "Ulysses"]
   expect has_counts(tab, [4, 4, 3, 4])
   tab.click("Not for me: Circe")
+  expect titles(tab) == ["Emma", "Hype", "Dubliners", "Ulysses"] and has_counts(tab, [12, 12, 4])
+  tab.click("1 stone")
   expect titles(tab) == ["Emma", "Hype", "Ulysses"] and has_counts(tab, [12, 4])
   expect tab.is_visible("1 stepping stone will get you there, but it takes a leap.")
   tab.click("Not for me: Hype")

@@ -1,6 +1,6 @@
 // Finds stepping stones from a familiar book to a daunting one.
 import ./books { BookId }
-import ./links { Link, Links }
+import ./links { Links }
 import ./steps { Step, is_supported, step_between }
 
 pub const most_stones = 4
@@ -76,7 +76,7 @@ fn one_step_further(
     for next in links.neighbors(end) {
       if rejected.has(next) or next == from or path.steps.any(it => it.to == next) { continue }
       step = step_between(links, end, next) else panic("a neighbor is linked")
-      strain = path.strain + strain_of(step.link)
+      strain = path.strain + strain_of(step, links)
       if further.get(next) is some(rival) and rival.strain <= strain { continue }
       further[next] = Path { steps: path.steps + [step], strain }
     }
@@ -86,8 +86,10 @@ fn one_step_further(
 }
 
 // Strain grows with the square of a link's weakness, so that two easy steps beat one leap, and a
-// bestseller is a last resort and not a shortcut to everywhere.
-fn strain_of(link: Link) -> Int {
-  weakness = 100_000 / (link.strength + 25)
-  weakness * weakness
+// bestseller is a last resort and not a shortcut to everywhere. A book that defeats a lot of
+// readers makes a slippery stone, so that adds strain too.
+fn strain_of(step: Step, links: Links) -> Int {
+  weakness = 100_000 / (step.link.strength + 25)
+  (supporters, defeated) = (step.link.readers, links.gave_up_on(step.to) else 0)
+  weakness * weakness * (supporters + defeated) / supporters
 }

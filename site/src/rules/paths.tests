@@ -46,6 +46,12 @@ test "a bestseller makes the shortest path, which is only offered as a last reso
   expect worth_offering(found) == [found[1]] and worth_offering([found[0]]) == [found[0]]
 }
 
+test "of two equal stones, the path takes the one that readers don't give up on" {
+  cards = chain([1, 2, 4]) + chain([1, 3, 4])
+  expect paths(cards + club("others", 3, [], [2]), 1, 4) == [[3, 4]]
+  expect paths(cards + club("others", 3, [], [3]), 1, 4) == [[2, 4]]
+}
+
 test "for each limit on stones, the search does as well as trying every route" (
   clubs: List<AnyClub>,
   rejected: FewBooks,
@@ -53,7 +59,7 @@ test "for each limit on stones, the search does as well as trying every route" (
   links = Links(cards_of(clubs) + club("others", 20, []))
   for to in 1..few_books {
     found = find_paths(links, BookId(0), BookId(to), ids([rejected]))
-    expect found.all(path => path.strain == path.steps.sum(step => strain_of(step.link)))
+    expect found.all(path => path.strain == path.steps.sum(step => strain_of(step, links)))
     for limit in 1..=5 {
       best = found.filter(path => path.steps.size <= limit).last()?.strain
       expect best == least_strain(links, 0, to, [0, rejected], limit)
@@ -67,9 +73,9 @@ fn least_strain(links: Links, from: Int, to: Int, barred: [Int], steps: Int) -> 
   var strains = List<Int>()
   for next in 0..few_books {
     if barred.has(next) { continue }
-    link = links.between(BookId(from), BookId(next)) else continue
+    step = step_between(links, BookId(from), BookId(next)) else continue
     rest = least_strain(links, next, to, barred + [next], steps - 1) else continue
-    strains.push(strain_of(link) + rest)
+    strains.push(strain_of(step, links) + rest)
   }
 
   strains.min()
