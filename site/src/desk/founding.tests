@@ -25,4 +25,7 @@ test "a new shop starts with nothing linked, and its third reader makes the firs
   enter_card(tab, "Cy", ["piranesi", "circe", "dune"])
   tab.click("Wander")
   expect tab.count(css(".bookshelf button")) == 2 and tab.is_visible("Owl & Inkpot")
+
+  // To say that there are three regulars, beside a link of three, would give them all away.
+  expect tab.texts(css(".lede"))[0].starts_with("The regulars at")
 }

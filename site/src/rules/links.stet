@@ -7,8 +7,8 @@ import ./strength { Overlap, Strength, strength_of }
 // How many different readers it takes to link two books.
 pub const several = 3
 
-// In a smaller shop, calling a book a bestseller would say too much about each reader.
-const fewest_for_bestsellers = 20
+// With fewer regulars than this, their number or a bestseller would say too much about each one.
+pub const crowd = 20
 
 // What's known about going from one book to another.
 pub type Link {
@@ -176,6 +176,6 @@ fn count_defeated(tastes: [Taste]) -> Map<BookId, Int> {
 }
 
 fn find_bestsellers(fans: Map<BookId, Int>, regulars: Int) -> Set<BookId> {
-  if regulars < fewest_for_bestsellers { return Set() }
+  if regulars < crowd { return Set() }
   Set.of(fans.filter((_, count) => count * 2 >= regulars).keys())
 }
