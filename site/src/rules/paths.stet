@@ -25,6 +25,11 @@ pub fn find_paths(links: Links, from: BookId, to: BookId, rejected: [BookId]) ->
   claim every path in result { leads(path, links, from, to, rejected) }
   claim every path in result { 1 <= path.steps.size <= 5 }
 
+  // Nobody is sent to a book that they turned down, or sent anywhere on one or two people's word.
+  claim every path in result {
+    every step in path.steps { not rejected.has(step.to) and step.link.readers > 2 }
+  }
+
   if from == to { return [] }
   var gentlest = Map<BookId, Path>(), found = List<Path>()
   gentlest[from] = Path {}

@@ -22,11 +22,22 @@ pub fn suggest(links: Links, trail: [BookId], rejected: [BookId]) -> List<Sugges
     every echo in it.echoes { is_supported(echo, links) }
   }
 
+  claim every book: BookId {
+    if trail.last() is some(last) and links.between(last, book) is not none {
+      rejected.has(book) or trail.has(book) or any it in result { it.step.to == book }
+    }
+  }
+
   claim every i in 1..result.size { result[i - 1].pull >= result[i].pull }
 
   here = trail.last() else return []
   var found = List<Suggestion>()
-  for book in links.neighbors(here) {
+  nearby = links.neighbors(here)
+  for at, book in nearby {
+    invariant every seen in nearby[..at] {
+      rejected.has(seen) or trail.has(seen) or any it in found { it.step.to == seen }
+    }
+
     if rejected.has(book) or trail.has(book) { continue }
     found.push(Suggestion {
       step: step_between(links, here, book) else panic("a neighbor is linked"),
