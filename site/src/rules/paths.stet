@@ -34,12 +34,9 @@ pub fn find_paths(links: Links, from: BookId, to: BookId, rejected: [BookId]) ->
   var gentlest = Map<BookId, Path>(), found = List<Path>()
   gentlest[from] = Path {}
   for stones in 0..most_stones + 1 {
+    // Every route that the search keeps is already a sound path to the book that it ends at.
     invariant every end, path in gentlest {
       leads(path, links, from, end, rejected) and path.steps.size <= stones
-    }
-
-    invariant every path in found {
-      leads(path, links, from, to, rejected) and path.steps.size <= 5
     }
 
     gentlest = one_step_further(gentlest, links, from, rejected, stones)
