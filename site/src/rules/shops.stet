@@ -61,12 +61,16 @@ pub table BookProblem | message: Str {
 
 pub fn Shop.book_problem(self, book: Book) -> BookProblem? {
   if book.title.is_blank() { return :untitled }
-  name = full_name(book)
-  if @books.any(other => other.id != book.id and full_name(other) == name) { return :repeated }
+  if @books.any(other => other.id != book.id and is_same_book(book, other)) { return :repeated }
   none
 }
 
-fn full_name(book: Book) -> (Text, Text) { (name_key(book.title), name_key(book.author)) }
+// A second entry would split a book's readers, so it takes a different author to make one.
+fn is_same_book(book: Book, other: Book) -> Bool {
+  (author, other_author) = (name_key(book.author), name_key(other.author))
+  name_key(book.title) == name_key(other.title)
+    and (author == other_author or author.is_empty() or other_author.is_empty())
+}
 
 // Replaces the book that has the same id, or else adds this one. Returns its id.
 pub fn Shop.put_book(edit self, book: Book) -> BookId {

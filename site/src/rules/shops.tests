@@ -26,6 +26,7 @@ test "a corrected card takes the place of the old one, and a removed card's id i
 test "a book can't be added twice, but two authors can share a title" {
   shop = two_books()
   expect shop.book_problem(fixtures.book(unsaved, "EMMA.", "jane austen")) == :repeated
+  expect shop.book_problem(fixtures.book(unsaved, "Emma")) == :repeated
   expect shop.book_problem(fixtures.book(unsaved, " ")) == :untitled
   expect shop.book_problem(fixtures.book(unsaved, "Emma", "Kaoru Mori")) is none
   expect shop.book_problem(shop.books[0]) is none
