@@ -29,13 +29,28 @@
 .cloth-other { --hue: 280; }
 
 h1, h2, h3, p { margin: 0; }
-h1, h2, h3 { letter-spacing: -0.01em; font-family: var(--font-heading); line-height: 1.15; overflow-wrap: anywhere; }
+
+h1, h2, h3 {
+  letter-spacing: -0.01em;
+  font-family: var(--font-heading);
+  line-height: 1.15;
+  overflow-wrap: anywhere;
+}
+
 h1 { font-size: 2.1rem; }
 h2 { font-size: 1.45rem; }
 h1:focus { outline: none; }
 
 .lede { max-width: 38rem; color: var(--muted-foreground); font-size: 1.1rem; text-wrap: balance; }
-.eyebrow { color: var(--ribbon); font-size: 0.72rem; font-weight: 700; letter-spacing: 0.14em; text-transform: uppercase; }
+
+.eyebrow {
+  color: var(--ribbon);
+  font-size: 0.72rem;
+  font-weight: 700;
+  letter-spacing: 0.14em;
+  text-transform: uppercase;
+}
+
 .note { font: italic 1rem/1.3 var(--font-heading); overflow-wrap: anywhere; }
 .put-off { color: var(--ribbon); font-size: 0.8rem; line-height: 1.35; }
 

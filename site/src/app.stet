@@ -70,8 +70,8 @@ view NothingLinked() {
 view SmallPrint() {
   <footer class="small-print">
     <p>
-      "A link takes {several} different readers, and each counts once, however many cards they leave. "
-      "You're shown how many, and never who."
+      "A link takes {several} different readers, and each counts once, however many cards they "
+      "leave. You're shown how many, and never who."
     </p>
     if display.is_sample {
       <p>"This is a sample shop. Its books are real, and its readers are invented."</p>

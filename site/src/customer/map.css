@@ -7,7 +7,14 @@
   overflow: hidden;
 }
 
-header { display: flex; flex-wrap: wrap; align-items: baseline; gap: 0.1rem 1rem; padding: 1.1rem 1.4rem 0.5rem; }
+header {
+  display: flex;
+  flex-wrap: wrap;
+  align-items: baseline;
+  gap: 0.1rem 1rem;
+  padding: 1.1rem 1.4rem 0.5rem;
+}
+
 header p, .legend { color: #aebfb4; font-size: 0.9rem; }
 
 .map :global(.zoomable-frame) { background: none; }
@@ -40,7 +47,16 @@ text {
 .tally { fill: var(--gilt); pointer-events: none; }
 .tally text { fill: var(--night); stroke: none; font: 700 10px var(--font-sans); }
 
-.legend { display: flex; flex-wrap: wrap; gap: 0.2rem 1.1rem; margin: 0; padding: 0.5rem 1.4rem 1.1rem; list-style: none; font-size: 0.8rem; }
+.legend {
+  display: flex;
+  flex-wrap: wrap;
+  gap: 0.2rem 1.1rem;
+  margin: 0;
+  padding: 0.5rem 1.4rem 1.1rem;
+  list-style: none;
+  font-size: 0.8rem;
+}
+
 .legend li { margin: 0; }
 .legend li::before { content: "● " / ""; color: oklch(0.76 0.13 var(--hue)); }
 

@@ -45,7 +45,16 @@
   font: 2.5rem var(--font-heading);
 }
 
-.tag { display: grid; justify-items: center; padding: 0.3rem 0.7rem; border-radius: 0.6rem; background: var(--card); box-shadow: 0 1px 4px #0003; line-height: 1.3; }
+.tag {
+  display: grid;
+  justify-items: center;
+  padding: 0.3rem 0.7rem;
+  border-radius: 0.6rem;
+  background: var(--card);
+  box-shadow: 0 1px 4px #0003;
+  line-height: 1.3;
+}
+
 .readers { color: var(--primary-text); font-size: 0.82rem; white-space: nowrap; }
 
 .caption { display: flex; flex-direction: column; gap: 0.25rem; }
@@ -78,7 +87,14 @@
   .standing { width: 6.9rem; }
 
   :is(.near, .far) .standing::before { content: none; }
-  :is(.near, .far) .scene::before { content: ""; position: absolute; inset: 60% 0 0; background: var(--grass); }
+
+  :is(.near, .far) .scene::before {
+    content: "";
+    position: absolute;
+    inset: 60% 0 0;
+    background: var(--grass);
+  }
+
   .near .scene::before { border-top-right-radius: 45% 100%; }
   .far .scene::before { border-top-left-radius: 45% 100%; }
 
@@ -101,7 +117,11 @@
 
 /* On a narrow one, it runs down the side. */
 @media (width < 68rem) {
-  .river { border-radius: 0.9rem; background: linear-gradient(90deg, var(--water) 8rem, var(--card) 8rem); }
+  .river {
+    border-radius: 0.9rem;
+    background: linear-gradient(90deg, var(--water) 8rem, var(--card) 8rem);
+  }
+
   .place { display: grid; grid-template-columns: 8rem minmax(0, 1fr); }
   .scene { padding: 1rem 1.8rem 2.6rem; }
   .hop { grid-column: 1 / -1; padding-inline: 0.6rem; }

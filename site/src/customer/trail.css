@@ -23,7 +23,13 @@ li { display: flex; align-items: center; margin: 0; animation: arrive 0.4s ease-
 .stop:hover .name { text-decoration: underline; }
 .stop[aria-current] .name { font-weight: 700; text-decoration: none; }
 .thumb { flex: none; width: 1.9rem; }
-.name { max-width: 8rem; font: 0.95rem/1.15 var(--font-heading); white-space: normal; overflow-wrap: anywhere; }
+
+.name {
+  max-width: 8rem;
+  font: 0.95rem/1.15 var(--font-heading);
+  white-space: normal;
+  overflow-wrap: anywhere;
+}
 
 @media (width < 48rem) {
   .trail { grid-template-columns: minmax(0, 1fr) auto; }

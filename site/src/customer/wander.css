@@ -1,4 +1,9 @@
-.crossroads { display: grid; grid-template-columns: 14.5rem minmax(0, 1fr); gap: 2.5rem; margin-top: 1.5rem; }
+.crossroads {
+  display: grid;
+  grid-template-columns: 14.5rem minmax(0, 1fr);
+  gap: 2.5rem;
+  margin-top: 1.5rem;
+}
 
 .in-hand, .about, .where-next { display: grid; align-content: start; }
 .in-hand { gap: 1.25rem; }

@@ -1,10 +1,23 @@
-.welcome { display: grid; justify-items: center; gap: 1rem; padding-top: 1.5rem; text-align: center; }
+.welcome {
+  display: grid;
+  justify-items: center;
+  gap: 1rem;
+  padding-top: 1.5rem;
+  text-align: center;
+}
 
 h1 { font-size: clamp(2.1rem, 5.5vw, 3.6rem); }
 h1 em { color: var(--ribbon); }
 
 .finder { width: min(28rem, 100%); text-align: start; }
-.finder :global(input) { width: 100%; height: 3rem; padding-inline: 1.25rem; border-radius: 2rem; font-size: 1.05rem; }
+
+.finder :global(input) {
+  width: 100%;
+  height: 3rem;
+  padding-inline: 1.25rem;
+  border-radius: 2rem;
+  font-size: 1.05rem;
+}
 
 .bookshelf {
   display: flex;

@@ -11,4 +11,9 @@
 
 h2 { margin-inline: -1.25rem; padding: 0 1.25rem 0.6rem; border-bottom: 3px double var(--ribbon); }
 
-.repeat { padding: 0.5rem 0.7rem; border-radius: 0.3rem; background: var(--warning-soft); font-size: 0.85rem; }
+.repeat {
+  padding: 0.5rem 0.7rem;
+  border-radius: 0.3rem;
+  background: var(--warning-soft);
+  font-size: 0.85rem;
+}

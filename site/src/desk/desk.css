@@ -1,4 +1,9 @@
-.filing { display: grid; grid-template-columns: 22rem minmax(0, 1fr); align-items: start; gap: 2rem; }
+.filing {
+  display: grid;
+  grid-template-columns: 22rem minmax(0, 1fr);
+  align-items: start;
+  gap: 2rem;
+}
 
 .desk { --gap: 1.25rem; }
 .desk :global(.row-buttons) { display: inline-flex; }

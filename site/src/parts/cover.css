@@ -37,9 +37,24 @@
   opacity: 0.55;
 }
 
-.title { max-height: 100%; overflow: hidden; font-size: 11.5cqw; font-weight: 700; line-height: 1.15; }
+.title {
+  max-height: 100%;
+  overflow: hidden;
+  font-size: 11.5cqw;
+  font-weight: 700;
+  line-height: 1.15;
+}
+
 .title.long { font-size: 10.5cqw; }
-.author { max-height: 100%; overflow: hidden; font-size: 8cqw; font-style: italic; line-height: 1.15; }
+
+.author {
+  max-height: 100%;
+  overflow: hidden;
+  font-size: 8cqw;
+  font-style: italic;
+  line-height: 1.15;
+}
+
 .emblem { display: grid; place-items: center; width: 52cqw; height: 52cqw; border-radius: 50%; }
 .emblem :global(svg) { width: 42cqw; height: 42cqw; stroke-width: 1.1; }
 

@@ -21,7 +21,7 @@ test "a step that's taken twice, or that leads back, changes nothing" {
   expect visit == after_walking([1, 2])
 }
 
-test "rejecting a book ends the trail before it, and it can't be walked to until it's brought back" {
+test "a rejected book ends the trail, and can't be walked to until it's brought back" {
   var visit = after_walking([1, 2, 3])
   visit.make(:reject(BookId(2)))
   visit.make(:reject(BookId(2)))
