@@ -78,6 +78,16 @@ test "the gentlest path comes first, and a shorter one can be chosen" {
   expect tab.is_visible("You can go straight there.") and has_counts(tab, [4])
 }
 
+test "a stone says how many fans of the book before gave up on it" {
+  var shop = small_books()
+  shop.books.push(book(9, "Wake"))
+  shop.cards += club("Joycean", 5, [4, 9])
+  tab = open_shop(shop)
+  plan(tab, "dubliners", "wake")
+  expect titles(tab) == ["Dubliners", "Ulysses", "Wake"] and has_counts(tab, [4, 5])
+  expect tab.texts(css(".put-off")) == ["3 who loved the one before gave up on it"]
+}
+
 test "the page says when the ends are the same book, or aren't joined at all" {
   var shop = small_books()
   shop.books += [book(9, "Island"), book(10, "Atoll")]

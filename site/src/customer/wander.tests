@@ -1,4 +1,5 @@
 import test_tabs { BrowserTab, css, open_tab }
+import ../sample/sample
 import ../small_shop { open_shop, small_books }
 
 with test_tabs
@@ -14,6 +15,7 @@ test "each suggestion has its exact count, and the bestseller comes last with th
   expect tab.texts(css(".next-book h3")) == ["Rebecca", "Dune", "Hype"]
   expect tab.texts(css(".readers")) == [6, 4, 12].map(count => "{count} readers loved both")
   expect tab.texts(css(".meter")) == ["Loose link", "Loose link", "Faint link"]
+  expect tab.count(css(".meter .lit")) == 2 + 2 + 1
   expect tab.texts(css(".next-book:has(.badge) h3")) == ["Hype"]
 }
 
@@ -52,11 +54,27 @@ test "a dead end says so" {
   expect tab.count(css(".next-book")) == 0 and tab.has_text(css(".empty"), "nowhere new")
 }
 
+fn sample_fans(title: Str) -> Set<Text> {
+  Set.of(sample.shop.cards.filter(it => it.loved.has(sample.id_of(title))).map(it => it.reader))
+}
+
+test "a suggestion names two of its links with the trail, and counts the rest" {
+  tab = start_from("Emma")
+  for title in ["Rebecca", "Dubliners", "Ulysses"] { tab.click("Go on to {title}") }
+
+  expect tab.texts(css(".echoes"))
+    == ["Also linked to Dubliners (12 readers), Rebecca (11 readers) and 1 more on your trail"]
+}
+
 test "the page owns up to the bestsellers that it passed over, and can show them" {
   tab = open_tab("/")
   tab.click("Start from Piranesi")
   expect tab.count(css(".next-book")) == 6 and tab.count(css(".badge")) == 0
-  expect tab.count(css(".passed-over")) == 2
+  for title in ["The Midnight Library", "Lessons in Chemistry"] {
+    shared = sample_fans("Piranesi").intersection(sample_fans(title)).size
+    expect tab.count(css(".passed-over", showing: "{title} shares {shared} readers,")) == 1
+  }
+
   tab.click("Show all 13")
   expect tab.count(css(".next-book")) == 13 and tab.count(css(".badge")) == 2
   expect tab.count(css(".passed-over")) == 0

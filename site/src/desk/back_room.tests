@@ -21,7 +21,8 @@ fn choose_file(tab: BrowserTab, text: Str) {
 test "restoring a backup asks first, and leaves the desk's lock as it was" {
   tab = open_back_room()
   tab.click("Download a backup")
-  expect tab.downloads().size == 1
+  downloaded = tab.downloads()[0].text()
+  expect backups.restore(small_books(), downloaded) is some(backup) and backup.cards.size == 36
   choose_file(tab, backups.write(small_books()))
   expect tab.is_visible("Replace this shop's 36 cards with the backup's 35?")
   tab.click("Replace")
