@@ -8,6 +8,7 @@ import ./names { name_key }
 // lists of its first few readers.
 pub fn on_display(catalog: [Book], links: Links) -> List<Book> {
   claim every book in result { links.is_linked(book.id) }
+  claim every book in catalog { result.has(book) or not links.is_linked(book.id) }
 
   catalog.filter(book => links.is_linked(book.id))
 }

@@ -37,6 +37,8 @@ pub fn Links.neighbors(self, from: BookId) -> List<BookId> {
 }
 
 pub fn Links.is_linked(self, book: BookId) -> Bool {
+  claim result == any other: BookId { @between(book, other) is not none }
+
   not (@by_book.get(book) else return false).is_empty()
 }
 
@@ -54,10 +56,26 @@ pub spec fn loved_both(tastes: [Taste], first: BookId, second: BookId) -> Int {
   tastes.count(taste => taste.loved.has(first) and taste.loved.has(second))
 }
 
+pub spec fn fans_of(tastes: [Taste], book: BookId) -> Int {
+  tastes.count(taste => taste.loved.has(book))
+}
+
+pub spec fn defeated_by(tastes: [Taste], book: BookId) -> Int {
+  tastes.count(taste => taste.gave_up.has(book) and not taste.loved.has(book))
+}
+
+// The fans of the first book who gave up on the second, or 0 if they're too few to be told of.
+pub spec fn put_off_by(tastes: [Taste], first: BookId, second: BookId) -> Int {
+  count = defeated_by(tastes.filter(taste => taste.loved.has(first)), second)
+  if count >= 3 { count } else { 0 }
+}
+
 // Two books are linked just when several readers loved both, and the link has their exact number.
 pub spec fn is_right(link: Link?, tastes: [Taste], from: BookId, to: BookId) -> Bool {
   match link {
-    some(found) => from != to and found.readers == loved_both(tastes, from, to)
+    some(found) => from != to
+      and found.readers == loved_both(tastes, from, to)
+      and found.put_off == put_off_by(tastes, from, to)
     none => from == to or loved_both(tastes, from, to) < 3
   }
 }
@@ -67,6 +85,17 @@ pub fn Links.new(cards: [Card]) -> Links {
     every to: BookId {
       is_right(result.between(from, to), gather(cards).values(), from, to)
     }
+  }
+
+  claim result.regulars == gather(cards).size
+  claim every book: BookId {
+    count = defeated_by(gather(cards).values(), book)
+    if result.gave_up_on(book) is some(shown) { shown == count } else { count < 3 }
+  }
+
+  claim every book: BookId {
+    result.is_bestseller(book)
+      == (20 <= result.regulars <= 2 * fans_of(gather(cards).values(), book))
   }
 
   tastes = gather(cards).values()
@@ -159,14 +188,28 @@ proof fn shared_fans_are_admirers(tastes: [Taste], from: BookId, to: BookId) {
 }
 
 fn count_put_off(admirers: [Taste], book: BookId) -> Int {
+  claim result == if defeated_by(admirers, book) >= 3 { defeated_by(admirers, book) } else { 0 }
+
   count = admirers.count(taste => taste.abandoned(book))
   if count >= several { count } else { 0 }
 }
 
 fn count_defeated(tastes: [Taste]) -> Map<BookId, Int> {
+  claim every book: BookId {
+    count = defeated_by(tastes, book)
+    if result.get(book) is some(found) { found == count and count >= 3 } else { count < 3 }
+  }
+
   var defeated = Map<BookId, Int>()
-  for taste in tastes {
+  for at, taste in tastes {
+    invariant every it: BookId { (defeated.get(it) else 0) == defeated_by(tastes[..at], it) }
+
     for book in taste.gave_up {
+      invariant every it: BookId {
+        is_counted = taste.abandoned(it) and not _rest.has(it)
+        (defeated.get(it) else 0) == defeated_by(tastes[..at], it) + if is_counted { 1 } else { 0 }
+      }
+
       if taste.abandoned(book) { defeated.get_or_insert(book, 0) += 1 }
     }
   }
@@ -176,6 +219,16 @@ fn count_defeated(tastes: [Taste]) -> Map<BookId, Int> {
 }
 
 fn find_bestsellers(fans: Map<BookId, Int>, regulars: Int) -> Set<BookId> {
+  claim every book: BookId {
+    result.has(book) == (20 <= regulars <= 2 * (fans.get(book) else 0))
+  }
+
   if regulars < crowd { return Set() }
-  Set.of(fans.filter((_, count) => count * 2 >= regulars).keys())
+  popular = fans.filter((_, count) => count * 2 >= regulars)
+  prove every book: BookId {
+    popular.has(book) == (regulars <= 2 * (fans.get(book) else 0))
+  }
+
+  prove every book: BookId { popular.keys().has(book) == popular.has(book) }
+  Set.of(popular.keys())
 }

@@ -68,3 +68,22 @@ test "each count matches a plain count of the names on the cards" (clubs: List<A
 fn names_of_fans(cards: [Card], book: Int) -> Set<Text> {
   Set.of(cards.filter(it => it.loved.has(BookId(book))).map(it => it.reader))
 }
+
+test "each count of readers who gave up matches a plain count of names" (clubs: List<AnyClub>) {
+  cards = cards_of(clubs)
+  links = Links(cards)
+  for to in 0..few_books {
+    quitters = names_of_quitters(cards, to)
+    expect links.gave_up_on(BookId(to)) == if quitters.size >= 3 { quitters.size } else { none }
+    for from in 0..few_books {
+      found = links.between(BookId(from), BookId(to)) else continue
+      count = names_of_fans(cards, from).intersection(quitters).size
+      expect found.put_off == if count >= 3 { count } else { 0 }
+    }
+  }
+}
+
+fn names_of_quitters(cards: [Card], book: Int) -> Set<Text> {
+  names = cards.filter(it => it.gave_up.has(BookId(book))).map(it => it.reader)
+  Set.of(names).difference(names_of_fans(cards, book))
+}
