@@ -70,12 +70,25 @@ pub spec fn put_off_by(tastes: [Taste], first: BookId, second: BookId) -> Int {
   if count >= 3 { count } else { 0 }
 }
 
-// Two books are linked just when several readers loved both, and the link has their exact number.
+// Whether these are the readers' true figures for going from one book to the other.
+pub spec fn is_true_of(overlap: Overlap, tastes: [Taste], from: BookId, to: BookId) -> Bool {
+  overlap.regulars == tastes.size
+    and overlap.loved_first == fans_of(tastes, from)
+    and overlap.loved_second == fans_of(tastes, to)
+    and overlap.loved_both == loved_both(tastes, from, to)
+    and overlap.put_off == put_off_by(tastes, from, to)
+}
+
+// Two books are linked just when several readers loved both. The link has their exact number, and
+// its strength comes from the true figures.
 pub spec fn is_right(link: Link?, tastes: [Taste], from: BookId, to: BookId) -> Bool {
   match link {
     some(found) => from != to
       and found.readers == loved_both(tastes, from, to)
       and found.put_off == put_off_by(tastes, from, to)
+      and any overlap: Overlap {
+        is_true_of(overlap, tastes, from, to) and found.strength == strength_of(overlap)
+      }
     none => from == to or loved_both(tastes, from, to) < 3
   }
 }
@@ -143,6 +156,8 @@ fn count_fans(tastes: [Taste]) -> Map<BookId, Int> {
 }
 
 fn links_from(from: BookId, tastes: [Taste], fans: Map<BookId, Int>) -> Map<BookId, Link> {
+  proved require every book: BookId { (fans.get(book) else 0) == fans_of(tastes, book) }
+
   claim every to: BookId { is_right(result.get(to), tastes, from, to) }
 
   admirers = tastes.filter(taste => taste.loved.has(from))
@@ -177,7 +192,7 @@ fn links_from(from: BookId, tastes: [Taste], fans: Map<BookId, Int>) -> Map<Book
   links
 }
 
-proof fn shared_fans_are_admirers(tastes: [Taste], from: BookId, to: BookId) {
+pub proof fn shared_fans_are_admirers(tastes: [Taste], from: BookId, to: BookId) {
   claim loved_both(tastes, from, to)
     == tastes.filter(it => it.loved.has(from)).count(it => it.loved.has(to))
   claim loved_both(tastes, from, to) <= tastes.count(it => it.loved.has(from))

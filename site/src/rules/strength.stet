@@ -79,6 +79,26 @@ pub proof fn giving_up_never_helps(overlap: Overlap, more_put_off: Headcount) {
   claim strength_of(Overlap { ..overlap, put_off: more_put_off }) <= strength_of(overlap)
 }
 
+pub proof fn chance_gives_no_strength(overlap: Overlap) {
+  require overlap.regulars > 0
+  require overlap.loved_both * overlap.regulars <= overlap.loved_first * overlap.loved_second
+
+  claim strength_of(overlap) == 0
+}
+
+pub proof fn worse_figures_never_help(overlap: Overlap, worse: Overlap) {
+  require worse.regulars == overlap.regulars and worse.loved_first == overlap.loved_first
+  require worse.loved_both <= overlap.loved_both and worse.put_off >= overlap.put_off
+  require worse.loved_second >= overlap.loved_second
+
+  claim strength_of(worse) <= strength_of(overlap)
+
+  halfway = Overlap { ..worse, loved_second: overlap.loved_second }
+  fans = overlap.loved_first + overlap.loved_second + doubters
+  smaller_quotient(2 * surplus(halfway), fans, 2 * surplus(overlap), fans)
+  fans_elsewhere_never_help(halfway, worse.loved_second)
+}
+
 proof fn smaller_quotient(top: Int, bottom: Int, larger_top: Int, smaller_bottom: Int) {
   require 0 <= top <= larger_top and 1 <= smaller_bottom <= bottom
 

@@ -16,6 +16,22 @@ test "a book that everybody lists comes after one with fewer readers, and the pa
   expect passed_over(links, all, 2).is_empty()
 }
 
+test "a bestseller comes first if this book's fans love it far more often than others do" {
+  (emma, rebecca, hype) = (1, 2, 3)
+  cards = club("a", 5, [emma, hype])
+    + club("b", 3, [emma, rebecca, hype])
+    + club("c", 4, [rebecca])
+    + club("d", 2, [hype])
+    + club("others", 6, [9])
+  links = Links(cards)
+  expect links.is_bestseller(BookId(hype)) and not links.is_bestseller(BookId(rebecca))
+  expect suggested(cards, [emma]) == [hype, rebecca]
+
+  // Chance gives Hype 4 of its 8 shared readers, and Rebecca 2.8 of its 3.
+  strengths = suggest(links, ids([emma]), []).map(it => Int(it.step.link.strength))
+  expect strengths == [2 * 4000 / 24, 2 * 200 / 21]
+}
+
 test "the first book on a long trail still decides between two equal suggestions" {
   road = club("a", 3, [3, 4]) + club("b", 3, [4, 5]) + club("others", 40, [99])
   fork = club("c", 3, [5, 6]) + club("d", 3, [5, 7])
