@@ -1,4 +1,5 @@
 // Short ways to write cards in the rules' tests, where a book is just a number.
+import random { Rng }
 import ./books { Book, BookId, Shelf }
 import ./regulars { Card }
 
@@ -25,6 +26,22 @@ pub fn cards_of(clubs: [AnyClub]) -> List<Card> {
     gave_up: List<Int> = if it.gave_up is some(book) { [book] } else { [] }
     club("Club {it.name} no.", it.count, it.loved.map(book => Int(book)), gave_up)
   })
+}
+
+// Cards for books 1 to `count`, in which a club loves books whose numbers are close. So some pairs
+// are joined in many ways, some are too far apart, and some aren't joined at all. About half the
+// clubs love book 1 as well.
+pub fn strung_out_cards(edit rng: Rng, count: Int) -> List<Card> {
+  var cards = List<Card>()
+  for number in 0..2 * count {
+    first = 2 + rng.below(count - 4)
+    var loved: List<Int> = [first, first + 1 + rng.below(3)]
+    if rng.chance(0.5) { loved.push(1) }
+    gave_up = [first + rng.below(4)].filter(it => not loved.has(it))
+    cards += club("Reader {number} no.", 2 + rng.below(5), loved, gave_up)
+  }
+
+  cards
 }
 
 pub fn book(id: Int, title: Str, author: Str = "", shelf: Shelf = :other) -> Book {

@@ -1,4 +1,5 @@
-import ./fixtures { AnyClub, FewBooks, cards_of, club, few_books, ids }
+import random
+import ./fixtures { AnyClub, FewBooks, cards_of, club, few_books, ids, strung_out_cards }
 import ./regulars { Card }
 
 // Each path as the books that it lands on.
@@ -67,11 +68,36 @@ test "for each limit on stones, the search does as well as trying every route" (
   }
 }
 
+const many_books = 30
+
+test "in a shop of thirty books, the search does as well as trying every route" (seed: u32) {
+  set_time_limit(120s)
+  var rng = random.new(seed)
+  links = Links(strung_out_cards(edit rng, many_books))
+  from = 2 + rng.below(many_books - 1)
+  var rejected = List.filled_by(rng.below(5), _ => 2 + rng.below(many_books - 1))
+  if rng.chance(0.7) { rejected.push(1) }  // Without the bestseller, some books are out of reach.
+  for to in 1..=many_books {
+    if to == from { continue }
+    found = find_paths(links, BookId(from), BookId(to), ids(rejected))
+    expect worth_offering(found).last() == found.last()
+    for limit in 1..=5 {
+      best = found.filter(path => path.steps.size <= limit).last()?.strain
+      expect best == least_strain(links, from, to, rejected + [from], limit)
+    }
+  }
+}
+
+test "a shorter path is offered until it's over three times as hard" {
+  found = [301, 300, 100].map(strain => Path { strain })
+  expect worth_offering(found) == found[1..] and worth_offering([]).is_empty()
+}
+
 fn least_strain(links: Links, from: Int, to: Int, barred: [Int], steps: Int) -> Int? {
   if from == to { return 0 }
   if steps == 0 { return none }
   var strains = List<Int>()
-  for next in 0..few_books {
+  for next in 0..=many_books {
     if barred.has(next) { continue }
     step = step_between(links, BookId(from), BookId(next)) else continue
     rest = least_strain(links, next, to, barred + [next], steps - 1) else continue
