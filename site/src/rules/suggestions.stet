@@ -10,6 +10,29 @@ pub data Suggestion {
   pull: Int,
 }
 
+// There's an echo from each of the earlier books that's linked to this one, latest first, and it
+// carries that very pair's link.
+pub spec fn are_echoes(echoes: [Step], links: Links, earlier: [BookId], book: BookId) -> Bool {
+  echoes.map(echo => echo.from)
+      == earlier.reversed().filter(it => links.between(it, book) is not none)
+    and every echo in echoes {
+      earlier.has(echo.from) and echo.to == book and is_supported(echo, links)
+    }
+}
+
+// The strength of the book's link from the last on the trail counts for a half, the one from the
+// book before for a third, and so on back to the first.
+pub spec fn score(links: Links, trail: [BookId], book: BookId) -> Int {
+  range_list(0, trail.size).sum(at => say_of(links, trail, at, book))
+}
+
+spec fn say_of(links: Links, trail: [BookId], at: Int, book: BookId) -> Int {
+  from = trail.get(at) else return 0
+  link = links.between(from, book) else return 0
+  steps_back = trail.size - 1 - at
+  1000 * link.strength / (2 + steps_back)
+}
+
 pub fn suggest(links: Links, trail: [BookId], rejected: [BookId]) -> List<Suggestion> {
   claim every it in result {
     trail.last() == it.step.from
@@ -19,7 +42,7 @@ pub fn suggest(links: Links, trail: [BookId], rejected: [BookId]) -> List<Sugges
   }
 
   claim every it in result {
-    every echo in it.echoes { is_supported(echo, links) }
+    are_echoes(it.echoes, links, trail[..trail.size - 1], it.step.to)
   }
 
   claim every book: BookId {
@@ -28,6 +51,7 @@ pub fn suggest(links: Links, trail: [BookId], rejected: [BookId]) -> List<Sugges
     }
   }
 
+  claim every it in result { it.pull == score(links, trail, it.step.to) }
   claim every i in 1..result.size { result[i - 1].pull >= result[i].pull }
 
   here = trail.last() else return []
@@ -51,7 +75,7 @@ pub fn suggest(links: Links, trail: [BookId], rejected: [BookId]) -> List<Sugges
 }
 
 fn echoes_of(links: Links, earlier: [BookId], book: BookId) -> List<Step> {
-  claim every echo in result { is_supported(echo, links) }
+  claim are_echoes(result, links, earlier, book)
 
   earlier.reversed().filter_map(from => step_between(links, from, book))
 }
@@ -59,8 +83,12 @@ fn echoes_of(links: Links, earlier: [BookId], book: BookId) -> List<Step> {
 // Every book on the trail has a say. The latest counts for a half, the one before it for a third,
 // the one before that for a quarter, and so on.
 fn pull_toward(links: Links, trail: [BookId], book: BookId) -> Int {
+  claim result == score(links, trail, book)
+
   var pull = 0
   for i, from in trail {
+    invariant pull == range_list(0, i).sum(at => say_of(links, trail, at, book))
+
     link = links.between(from, book) else continue
     pull += 1000 * link.strength / (trail.size - i + 1)
   }
