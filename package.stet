@@ -7,4 +7,8 @@ limits site
   // The cards are for the bookseller. Every other screen gets only the counts that display offers.
   only site/src/desk/, site/src/display may use site/src/store.stet
 
+  // The screens get suggestions and paths from offers, which always applies the visit's rejections.
+  only site/src/rules/offers may use site/src/rules/suggestions.suggest
+  only site/src/rules/offers may use site/src/rules/paths.find_paths
+
 ui site/

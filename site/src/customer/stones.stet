@@ -3,6 +3,7 @@ import icons { Icon }
 import ../display
 import ../rules/books { Book, BookId }
 import ../rules/browsing
+import ../rules/offers
 import ../rules/paths { most_stones }
 import ../rules/steps { Step }
 import ../rules/strength { closeness_of }
@@ -93,7 +94,7 @@ fn verdict() -> Text {
 }
 
 fn no_path(from: Book, to: Book) -> Text {
-  if paths.find_paths(display.web, from.id, to.id, []).is_empty() {
+  if not offers.are_joined(display.web, from.id, to.id) {
     "The cards don't join these two within {most_stones} stepping stones. Try another start."
   } else {
     "Every way there goes through a book that you've rejected."
