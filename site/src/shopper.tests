@@ -12,12 +12,12 @@ pub fn title_of(number: Int) -> Text { "Tale{number.zero_pad(2)}" }
 
 pub fn number_of(title: Str) -> Int { title[4..].to_int() else panic("not a generated title") }
 
-// Every name begins with "Reader". The last two books just miss being linked: one has two fans on
+// Every name begins with "Patron". The last two books just miss being linked: one has two fans on
 // three cards, and several readers gave up on the other.
 pub fn any_shop(edit rng: Rng) -> Shop {
   var cards = strung_out_cards(edit rng, book_count - 2)
-  cards += club("Reader A", 2, [1, book_count - 1]) + [card("Reader A 0", [1, book_count - 1])]
-  cards += club("Reader B", 9, [1], [book_count])
+  cards += club("Patron A", 2, [1, book_count - 1]) + [card("Patron A 0", [1, book_count - 1])]
+  cards += club("Patron B", 9, [1], [book_count])
   cards += rng.sample(cards, 10)
   Shop {
     name: "Any Books",

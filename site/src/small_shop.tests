@@ -35,8 +35,8 @@ pub fn small_books() -> Shop {
 
 pub fn locked_books() -> Shop { Shop { ..small_books(), code: "4321" } }
 
-pub fn open_shop(shop: Shop) -> BrowserTab {
-  tab = open_tab("/")
+pub fn open_shop(shop: Shop, browser: Str = "tab") -> BrowserTab {
+  tab = open_tab("/", browser: browser)
   tab.store(:local, "shop", json.encode(shop))
   tab.reload()
   tab

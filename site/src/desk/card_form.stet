@@ -17,6 +17,13 @@ var new_card = blank
 
 pub fn discard_new_card() { @new_card = blank }
 
+// Another tab may erase the shop, and the sample's desk is open to anyone.
+task discard_with_the_shop {
+  restart on display.is_sample
+
+  discard_new_card()
+}
+
 pub view NewCard() {
   var filed = 0
 

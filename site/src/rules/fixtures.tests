@@ -38,7 +38,7 @@ pub fn strung_out_cards(edit rng: Rng, count: Int) -> List<Card> {
     var loved: List<Int> = [first, first + 1 + rng.below(3)]
     if rng.chance(0.5) { loved.push(1) }
     gave_up = [first + rng.below(4)].filter(it => not loved.has(it))
-    cards += club("Reader {number} no.", 2 + rng.below(5), loved, gave_up)
+    cards += club("Patron {number} no.", 2 + rng.below(5), loved, gave_up)
   }
 
   cards

@@ -1,0 +1,157 @@
+// Whatever has happened, a customer sees no reader's name and no book that isn't linked.
+import json
+import random { Rng }
+import test_tabs { BrowserTab, css, open_tab, role, wait }
+import ./desk/clerk { enter_card, unlock }
+import ./rules/books { Book, BookId }
+import ./rules/regulars { Card }
+import ./rules/shops { Shop }
+import ./shopper { any_shop, book_count, do_something, linked_to }
+import ./small_shop { locked_books, open_shop, pick }
+
+with test_tabs
+
+// It also looks at what only a screen reader or a tooltip would give.
+fn tells(tab: BrowserTab, secrets: [Text]) -> Bool {
+  attributes = ["aria-label", "placeholder", "title", "data-tip", "data-title"]
+  selectors = secrets.flat_map(secret => attributes.map(name => "[{name}*='{secret}' i]"))
+  screen = tab.screen().lower_ascii()
+  secrets.any(secret => screen.contains(secret.lower_ascii()))
+    or tab.count(css(selectors.join(", "))) > 0
+}
+
+fn is_unlinked(shop: Shop, book: Book) -> Bool { linked_to(shop, Int(book.id)).is_empty() }
+
+// A shop that differs in all that customers aren't to know: who the readers are, the order and the
+// number of their cards, what the unlinked books are, and who loves one of those.
+fn disguised(shop: Shop) -> Shop {
+  var other = Shop { ..shop, cards: shop.cards.reversed() + shop.cards, last_id: 2 * shop.last_id }
+  for i, edit card in other.cards {
+    card.id = i + 1
+    card.reader = "Other {card.reader}"
+    card.loved = card.loved.reversed().filter(it => it != BookId(book_count - 1))
+  }
+
+  other.cards[0].loved.push(BookId(book_count - 1))
+  for edit book in other.books {
+    if is_unlinked(shop, book) {
+      book = Book { ..book, title: "Other {book.title}", shelf: :crime }
+    }
+  }
+
+  other
+}
+
+test "whatever a customer does, the screen tells no secret and doesn't depend on one" {
+  set_time_limit(300s)
+  seed = each(10..14)
+  var rng = random.new(seed)
+  shop = any_shop(edit rng)
+  secrets = shop.books.filter(it => is_unlinked(shop, it)).map(it => it.title) + ["Patron"]
+  (tab, other_tab) = (open_shop(shop), open_shop(disguised(shop), browser: "other"))
+  var other_rng = copy rng
+  for _ in 0..25 {
+    always(() => not tells(tab, secrets), () => _ = do_something(tab, edit rng))
+    seen = tab.screen()  // The tabs share a clock, so a tooltip could open during the other's turn.
+    _ = do_something(other_tab, edit other_rng)
+    expect other_tab.screen() == seen
+  }
+
+  unlock(tab)
+  expect tells(tab, secrets)
+}
+
+// What the bookseller was doing when they left the desk.
+type Chore = writing | picking | filing | looking_up | renaming | correcting | removing
+
+fn begin(tab: BrowserTab, chore: Chore) {
+  match chore {
+    :writing => {
+      tab.type("Reader's name", "Gus 1")
+      if tab.count(css(".chip")) == 0 { pick(tab, "Gave up on", "secret") }
+    }
+    :picking => tab.type("Loved", "secret")
+    :filing => enter_card(tab, "Gus 0", ["secret"])
+    :looking_up => {
+      tab.click(role(:tab, "Books"))
+      tab.type(css("input[type=search]"), "secret")
+    }
+    :renaming => {
+      tab.click(role(:tab, "Books"))
+      tab.click("Correct Secret")
+      tab.click("Save the book")
+    }
+    :correcting => tab.click("Correct Gus 1's card")
+    :removing => tab.click("Remove Gus 1's card")
+  }
+}
+
+test "nothing follows the bookseller out of the desk, whatever they were doing" {
+  set_time_limit(300s)
+  chore = each(Chore.all)
+  secrets = locked_books().cards.map(it => it.reader) + ["Secret"]
+  buttons: List<Text> = if chore is :correcting | :removing {
+    []  // A dialog is in the way.
+  } else {
+    ["Lock the desk", "Wander", "Stepping stones", "New customer"]
+  }
+
+  tab = open_shop(locked_books())
+  for way_out in buttons + ["idle", "reload"] {
+    unlock(tab)
+    begin(tab, chore)
+    expect tells(tab, secrets)
+    match way_out {
+      "idle" => wait(181s)
+      "reload" => tab.reload()
+      else => tab.click(way_out)
+    }
+
+    expect not tells(tab, secrets)
+    always(
+      () => not tells(tab, secrets),
+      () => {
+        for screen in ["Stepping stones", "Wander", "Bookseller"] {
+          wait(1s)
+          tab.click(screen)
+        }
+      },
+    )
+  }
+}
+
+test "a book that loses its links is gone from a visit, wherever it stood there" {
+  set_time_limit(120s)
+  tab = open_shop(locked_books())
+  for label in ["Start from Emma", "Not for me: Dune", "Go on to Rebecca", "Stepping stones"] {
+    tab.click(label)
+  }
+
+  pick(tab, "To a book you mean to read", "ulysses")
+  for book in locked_books().books[..5] {
+    for screen in ["Wander", "Stepping stones"] {
+      tab.store(:local, "shop", json.encode(locked_books()))
+      tab.click(screen)
+      expect tells(tab, [book.title])
+      tab.store(:local, "shop", json.encode(with_no_fans_of(book)))
+      expect not tells(tab, [book.title])
+    }
+  }
+}
+
+fn with_no_fans_of(book: Book) -> Shop {
+  shop = locked_books()
+  Shop { ..shop, cards: shop.cards.filter(it => not it.loved.has(book.id)) }
+}
+
+test "a half-written card in another tab isn't left on the sample's open desk" {
+  (first, second) = (open_shop(locked_books()), open_tab("/"))
+  unlock(second)
+  second.type("Reader's name", "Gus 1")
+  expect tells(second, ["Gus 1"])
+  second.click("Lock the desk")
+  unlock(first)
+  for label in ["Back room", "Erase the shop", "Replace"] { first.click(label) }
+
+  expect second.is_visible("Start your own shop") and not tells(second, ["Gus 1"])
+}
