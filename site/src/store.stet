@@ -24,10 +24,10 @@ pub fn rename(name: Str, code: Str) {
   })
 }
 
-pub fn put_card(card: Card) { @saved.change(it => it.put_card(card)) }
+pub fn put_card(card: Card) -> Bool { @saved.change(it => it.put_card(card)) }
 
 pub fn remove_card(id: Int) { @saved.change(it => it.remove_card(id)) }
 
-pub fn put_book(book: Book) -> BookId { @saved.change(it => it.put_book(book)) }
+pub fn put_book(book: Book) -> BookId? { @saved.change(it => it.put_book(book)) }
 
 pub fn remove_book(id: BookId) { @saved.change(it => it.remove_book(id)) }

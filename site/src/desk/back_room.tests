@@ -1,6 +1,9 @@
+import json
 import test_tabs { BrowserTab, css, open_tab }
 import ../rules/backups
-import ../small_shop { locked_books, open_shop, small_books }
+import ../rules/fixtures { book }
+import ../rules/shops { unsaved }
+import ../small_shop { locked_books, open_shop, pick, small_books }
 import ./clerk { enter_card, totals, unlock }
 
 with test_tabs
@@ -66,4 +69,32 @@ test "the desk says when the saved shop can't be read" {
   tab.store(:local, "shop", "scribble")
   tab.click("Bookseller")
   expect tab.has_text(css(".alert"), "can't be read")
+}
+
+// The tab was asleep while another removed the book Typo, so it still offers that one.
+fn open_stale_desk() -> BrowserTab {
+  var shop = locked_books()
+  _ = shop.put_book(book(unsaved, "Typo"))
+  tab = open_shop(shop)
+  unlock(tab)
+  pick(tab, "Loved", "typo")
+  shop.remove_book(shop.books[shop.books.size - 1].id)
+  tab.store(:local, "shop", json.encode(shop), is_heard: false)
+  tab
+}
+
+test "a card from a tab that missed a book's removal doesn't spoil the backup" {
+  tab = open_stale_desk()
+  enter_card(tab, "Ivy", ["emma"])
+  tab.click("Back room")
+  tab.click("Download a backup")
+  choose_file(tab, tab.downloads()[0].text())
+  expect tab.is_visible("Replace this shop's 36 cards with the backup's 36?")
+}
+
+test "a card whose only book has just been removed is handed back" {
+  tab = open_stale_desk()
+  enter_card(tab, "Ivy", [])
+  expect totals(tab)[0] == "35" and not tab.is_visible("The card is filed.")
+  expect tab.is_visible("List at least one book.") and tab.value("Reader's name") == "Ivy"
 }

@@ -22,7 +22,8 @@ pub view BookDialog(book: Book, on.saved: BookId, on.close) {
   fn submit() {
     @has_tried = true
     if @problem is not none { return }
-    on.saved(store.put_book(copy @tidy))
+    id = store.put_book(copy @tidy) else return
+    on.saved(id)
     on.close()
   }
 

@@ -2,7 +2,7 @@
 import widgets/toasts
 import ../display
 import ../rules/regulars { Card }
-import ../rules/shops { card_problem, unsaved }
+import ../rules/shops { unsaved }
 import ../store
 import ./book_form { BookDialog, new_book }
 import ./book_list { BookList }
@@ -44,17 +44,16 @@ pub view CardForm(heading: Str, edit card: Card, takes_focus: Bool, on.filed, ch
   var typed_loved = ""
   var typed_gave_up = ""
   var adding: NewTitle? = none
-  live tidy = store.shop.without_lost_books(Card { ..@card, reader: @card.reader.trim() })
+  live tidy = Card { ..@card, reader: @card.reader.trim() }
   live problem = unpicked(@typed_loved)
     else unpicked(@typed_gave_up)
-    else card_problem(@tidy).map(it => Text(it.message))
+    else store.shop.problem_filing(@tidy).map(it => Text(it.message))
   live others = store.shop.other_cards_by(@card)
 
   fn submit() {
     @has_tried = true
     if @problem is not none { return }
-    file_card(copy @tidy)
-    on.filed()
+    if file_card(copy @tidy) { on.filed() }
   }
 
   <form class="index-card" aria-label={heading} on.submit={submit()}>
@@ -100,12 +99,14 @@ fn unpicked(typed: Str) -> Text? {
   if typed.is_blank() { none } else { "Pick a book for “{typed.trim()}”, or clear it." }
 }
 
-// A toast can outlast the desk, so it never names the reader or their books.
-fn file_card(card: Card) {
+// Returns false if the shop refuses it. A toast can outlast the desk, so it never names the reader
+// or their books.
+fn file_card(card: Card) -> Bool {
   before = copy display.link_count
-  store.put_card(card)
-  if not store.is_saved { return }
+  if not store.put_card(card) { return false }
+  if not store.is_saved { return true }
   gained = display.link_count - before
   news = if gained > 0 { " It made {gained.with_noun("new link", "new links")}." } else { "" }
   toasts.show("The card is filed.{news}", kind: :success)
+  true
 }

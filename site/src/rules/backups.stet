@@ -1,9 +1,6 @@
 // A shop as a file, to keep safe or to take to another device.
 import json
-import ./shops { Shop, card_problem }
-
-// This is far more than a shop can use, and leaves room to go on counting.
-const highest_id = 1_000_000_000
+import ./shops { Shop, card_problem, highest_id }
 
 // The desk's code is left out.
 pub fn write(shop: Shop) -> Text { json.encode(Shop { ..shop, code: none }) }
@@ -14,7 +11,7 @@ pub fn restore(shop: Shop, text: Str) -> Shop? {
 
   backup = try json.try_decode<Shop>(text)
   if not is_sound(backup) { return none }
-  Shop { ..backup, name: shop.name, code: shop.code }
+  Shop { ..backup, name: shop.name, code: shop.code, last_id: max(backup.last_id, shop.last_id) }
 }
 
 fn is_sound(shop: Shop) -> Bool {

@@ -1,4 +1,6 @@
 import ../sample/sample
+import ./fixtures
+import ./shops { unsaved }
 
 const empty = Shop { name: "Mine", books: [], cards: [], last_id: 0, code: "4321" }
 
@@ -30,4 +32,20 @@ test "a damaged backup is refused" (damage: Damage) {
   }
 
   expect restore(empty, write(shop)) is none
+}
+
+test "an id isn't used again after an older backup is restored" {
+  var shop = copy sample.shop
+  first = shop.put_book(fixtures.book(unsaved, "Typo"))
+  shop = restore(shop, write(sample.shop)) else panic("the sample is sound")
+  expect shop.put_book(fixtures.book(unsaved, "Another")) is some(second) and first != second
+}
+
+test "a shop that has used its last id can still be backed up, whatever is tried on it" {
+  var shop =
+    restore(empty, `{"name":"","books":[],"cards":[],"last_id":999999999}`) else panic("it's sound")
+  for title in ["Emma", "Dune"] { _ = shop.put_book(fixtures.book(unsaved, title)) }
+
+  expect not shop.put_card(fixtures.card("Ann", [1_000_000_000]))
+  expect shop.books.size == 1 and restore(empty, write(shop)) == shop
 }

@@ -7,6 +7,9 @@ import ./regulars { Card }
 // No book or card has this id, so it marks one that hasn't been saved yet.
 pub const unsaved = 0
 
+// This is far more than a shop can use, so only a backup that was edited by hand gets near it.
+pub const highest_id = 1_000_000_000
+
 pub data Shop is Json {
   name: Text,
   books: List<Book>,
@@ -19,6 +22,12 @@ pub table CardProblem | message: Str {
   unsigned            | "A card needs a name, so that its reader only counts once."
   empty               | "List at least one book."
   contradictory       | "A book can't be both loved and given up on."
+  no_room             | "The shop has no room for another card."
+}
+
+pub fn Shop.problem_filing(self, card: Card) -> CardProblem? {
+  if @last_id >= highest_id and not @cards.any(it => it.id == card.id) { return :no_room }
+  card_problem(@tidied(card))
 }
 
 pub fn card_problem(card: Card) -> CardProblem? {
@@ -36,20 +45,33 @@ pub fn Shop.other_cards_by(self, card: Card) -> List<Card> {
 }
 
 // A book can be removed while a card that lists it is being written.
-pub fn Shop.without_lost_books(self, take card: Card) -> Card {
-  card.loved.retain(id => @book(id) is not none)
-  card.gave_up.retain(id => @book(id) is not none)
-  card
+fn Shop.tidied(self, card: Card) -> Card {
+  Card { ..card, loved: @stocked(card.loved), gave_up: @stocked(card.gave_up) }
 }
 
-// Replaces the card that has the same id, or else adds this one.
-pub fn Shop.put_card(edit self, card: Card) {
+// Returns those of the books that the shop has, once each.
+fn Shop.stocked(self, listed: [BookId]) -> List<BookId> {
+  var kept = List<BookId>()
+  for id in listed {
+    if @book(id) is not none and not kept.has(id) { kept.push(id) }
+  }
+
+  kept
+}
+
+// Replaces the card that has the same id, or else adds this one. Returns false if it has a problem.
+// The form looks for those too, but its tab may have missed another's change.
+pub fn Shop.put_card(edit self, written: Card) -> Bool {
+  if @problem_filing(written) is not none { return false }
+  card = @tidied(written)
   if @cards.find_where(it => it.id == card.id) is some(at) {
     @cards[at] = card
   } else {
     @last_id += 1
     @cards.push(Card { ..card, id: @last_id })
   }
+
+  true
 }
 
 pub fn Shop.remove_card(edit self, id: Int) { @cards.retain(card => card.id != id) }
@@ -57,11 +79,13 @@ pub fn Shop.remove_card(edit self, id: Int) { @cards.retain(card => card.id != i
 pub table BookProblem | message: Str {
   untitled            | "A book needs a title."
   repeated            | "The shop already has that book."
+  no_room             | "The shop has no room for another book."
 }
 
 pub fn Shop.book_problem(self, book: Book) -> BookProblem? {
   if book.title.is_blank() { return :untitled }
   if @books.any(other => other.id != book.id and is_same_book(book, other)) { return :repeated }
+  if @last_id >= highest_id and @book(book.id) is none { return :no_room }
   none
 }
 
@@ -72,8 +96,10 @@ fn is_same_book(book: Book, other: Book) -> Bool {
     and (author == other_author or author.is_empty() or other_author.is_empty())
 }
 
-// Replaces the book that has the same id, or else adds this one. Returns its id.
-pub fn Shop.put_book(edit self, book: Book) -> BookId {
+// Replaces the book that has the same id, or else adds this one. Returns its id, or none if it has
+// a problem.
+pub fn Shop.put_book(edit self, book: Book) -> BookId? {
+  if @book_problem(book) is not none { return none }
   if @books.find_where(it => it.id == book.id) is some(at) {
     @books[at] = book
     return book.id

@@ -14,12 +14,12 @@ test "a card needs a name and a book, and can't contradict itself" {
 
 test "a corrected card takes the place of the old one, and a removed card's id isn't used again" {
   var shop = two_books()
-  shop.put_card(fixtures.card("Ann", [1]))
-  shop.put_card(fixtures.card("ANN", [1]))
+  expect shop.put_card(fixtures.card("Ann", [1]))
+  expect shop.put_card(fixtures.card("ANN", [1]))
   expect shop.other_cards_by(shop.cards[0]) == [shop.cards[1]]
-  shop.put_card(Card { ..shop.cards[0], loved: ids([2]) })
+  expect shop.put_card(Card { ..shop.cards[0], loved: ids([2]) })
   shop.remove_card(4)
-  shop.put_card(fixtures.card("Bo", [1]))
+  expect shop.put_card(fixtures.card("Bo", [1]))
   expect shop.cards.map(it => (it.id, it.loved)) == [(3, ids([2])), (5, ids([1]))]
 }
 
@@ -34,9 +34,9 @@ test "a book can't be added twice, but two authors can share a title" {
 
 test "only a book that's on no card can be removed" {
   var shop = two_books()
-  shop.put_card(fixtures.card("Ann", [], [1]))
+  expect shop.put_card(fixtures.card("Ann", [], [1]))
   for id in ids([1, 2]) { shop.remove_book(id) }
 
   expect shop.books.map(it => it.title) == ["Emma"]
-  expect shop.without_lost_books(fixtures.card("Bo", [1, 2], [2])) == fixtures.card("Bo", [1])
+  expect shop.tidied(fixtures.card("Bo", [1, 2], [2])) == fixtures.card("Bo", [1])
 }
