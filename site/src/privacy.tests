@@ -25,21 +25,19 @@ fn is_unlinked(shop: Shop, book: Book) -> Bool { linked_to(shop, Int(book.id)).i
 // A shop that differs in all that customers aren't to know: who the readers are, the order and the
 // number of their cards, what the unlinked books are, and who loves one of those.
 fn disguised(shop: Shop) -> Shop {
-  var other = Shop { ..shop, cards: shop.cards.reversed() + shop.cards, last_id: 2 * shop.last_id }
-  for i, edit card in other.cards {
+  var cards = shop.cards.reversed() + shop.cards
+  for i, edit card in cards {
     card.id = i + 1
     card.reader = "Other {card.reader}"
     card.loved = card.loved.reversed().filter(it => it != BookId(book_count - 1))
   }
 
-  other.cards[0].loved.push(BookId(book_count - 1))
-  for edit book in other.books {
-    if is_unlinked(shop, book) {
-      book = Book { ..book, title: "Other {book.title}", shelf: :crime }
-    }
-  }
+  cards[0].loved.push(BookId(book_count - 1))
+  stock = shop.books.map(it => {
+    if is_unlinked(shop, it) { Book { ..it, title: "Other {it.title}", shelf: :crime } } else { it }
+  })
 
-  other
+  Shop(shop.name, stock, cards, code: shop.code)
 }
 
 test "whatever a customer does, the screen tells no secret and doesn't depend on one" {
@@ -141,7 +139,7 @@ test "a book that loses its links is gone from a visit, wherever it stood there"
 
 fn with_no_fans_of(book: Book) -> Shop {
   shop = locked_books()
-  Shop { ..shop, cards: shop.cards.filter(it => not it.loved.has(book.id)) }
+  Shop(shop.name, shop.books, shop.cards.filter(it => not it.loved.has(book.id)), code: shop.code)
 }
 
 test "a half-written card in another tab isn't left on the sample's open desk" {

@@ -1,8 +1,7 @@
 // Generated shops, and a customer who does things in them at random.
 import random { Rng }
 import test_tabs { BrowserTab, css, wait }
-import ./rules/fixtures { book, card, club, strung_out_cards }
-import ./rules/regulars { Card }
+import ./rules/fixtures { card, club, shop_of, strung_out_cards }
 import ./rules/shops { Shop }
 
 pub const book_count = 16
@@ -19,13 +18,7 @@ pub fn any_shop(edit rng: Rng) -> Shop {
   cards += club("Patron A", 2, [1, book_count - 1]) + [card("Patron A 0", [1, book_count - 1])]
   cards += club("Patron B", 9, [1], [book_count])
   cards += rng.sample(cards, 10)
-  Shop {
-    name: "Any Books",
-    books: List.filled_by(book_count, i => book(i + 1, title_of(i + 1))),
-    cards: List.filled_by(cards.size, i => Card { ..cards[i], id: i + 1 }),
-    last_id: cards.size,
-    code: "4321",
-  }
+  shop_of("Any Books", List.filled_by(book_count, i => title_of(i + 1)), cards, code: "4321")
 }
 
 // This counts the names on the cards, and uses none of the page's rules.

@@ -7,13 +7,14 @@
 // All 30 readers love Hype, and two love Secret. Three who love Dubliners gave up on Ulysses.
 import json
 import test_tabs { BrowserTab, open_tab }
-import ./rules/fixtures { book, card, club }
-import ./rules/regulars { Card }
+import ./rules/fixtures { card, club, shop_of }
 import ./rules/shops { Shop }
 
-const titles = ["Emma", "Rebecca", "Dubliners", "Ulysses", "Dune", "Circe", "Hype", "Secret"]
+pub const small_titles: List<Text> = [
+  "Emma", "Rebecca", "Dubliners", "Ulysses", "Dune", "Circe", "Hype", "Secret",
+]
 
-pub fn small_books() -> Shop {
+pub fn small_books(code: Text? = none) -> Shop {
   cards = club("Ann", 6, [1, 2, 7])
     + club("Bo", 5, [2, 3, 7])
     + club("Cy", 4, [3, 4, 7])
@@ -25,15 +26,10 @@ pub fn small_books() -> Shop {
     + club("Bo", 3, [], [4])
     + [card("GUS 0", [1, 8, 7]), card("ann 1", [1, 2, 7])]
 
-  Shop {
-    name: "Small Books",
-    books: List.filled_by(titles.size, i => book(i + 1, titles[i])),
-    cards: List.filled_by(cards.size, i => Card { ..cards[i], id: i + 1 }),
-    last_id: cards.size,
-  }
+  shop_of("Small Books", small_titles, cards, code: code)
 }
 
-pub fn locked_books() -> Shop { Shop { ..small_books(), code: "4321" } }
+pub fn locked_books() -> Shop { small_books(code: "4321") }
 
 pub fn open_shop(shop: Shop, browser: Str = "tab") -> BrowserTab {
   tab = open_tab("/", browser: browser)

@@ -1,6 +1,6 @@
 import test_tabs { BrowserTab, css }
-import ../rules/fixtures { book, club }
-import ../small_shop { open_shop, pick, small_books }
+import ../rules/fixtures { club, shop_of }
+import ../small_shop { open_shop, pick, small_books, small_titles }
 
 with test_tabs
 
@@ -68,10 +68,8 @@ test "rejecting a stone takes it off the trail too, and says so" {
 }
 
 test "the gentlest path comes first, and a shorter one can be chosen" {
-  var shop = small_books()
-  shop.cards =
-    club("a", 6, [1, 2]) + club("b", 6, [2, 3]) + club("c", 4, [1, 3]) + club("d", 84, [7])
-  tab = open_shop(shop)
+  cards = club("a", 6, [1, 2]) + club("b", 6, [2, 3]) + club("c", 4, [1, 3]) + club("d", 84, [7])
+  tab = open_shop(shop_of("Shop", small_titles, cards))
   plan(tab, "emma", "dubliners")
   expect tab.is_visible("1 stepping stone will get you there.") and has_counts(tab, [6, 6])
   tab.click("0 stones")
@@ -79,20 +77,16 @@ test "the gentlest path comes first, and a shorter one can be chosen" {
 }
 
 test "a stone says how many fans of the book before gave up on it" {
-  var shop = small_books()
-  shop.books.push(book(9, "Wake"))
-  shop.cards += club("Joycean", 5, [4, 9])
-  tab = open_shop(shop)
+  cards = small_books().cards + club("Joycean", 5, [4, 9])
+  tab = open_shop(shop_of("Shop", small_titles + ["Wake"], cards))
   plan(tab, "dubliners", "wake")
   expect titles(tab) == ["Dubliners", "Ulysses", "Wake"] and has_counts(tab, [4, 5])
   expect tab.texts(css(".put-off")) == ["3 who loved the one before gave up on it"]
 }
 
 test "the page says when the ends are the same book, or aren't joined at all" {
-  var shop = small_books()
-  shop.books += [book(9, "Island"), book(10, "Atoll")]
-  shop.cards += club("Islander", 3, [9, 10])
-  tab = open_shop(shop)
+  cards = small_books().cards + club("Islander", 3, [9, 10])
+  tab = open_shop(shop_of("Shop", small_titles + ["Island", "Atoll"], cards))
   plan(tab, "emma", "emma")
   expect tab.is_visible("You're there already. Choose two different books.")
   pick(tab, "To a book you mean to read", "island")

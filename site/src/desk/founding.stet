@@ -43,9 +43,7 @@ pub view ShopDialog(on.close) {
     if @problem is not none { return }
     lock.open_with(@code)
     if display.is_sample {
-      var shop = Shop { ..store.shop, name: @name.trim(), cards: [], code: @code }
-      if not @keeps_books { shop.books.clear() }
-      move_to(shop)
+      move_to(store.shop.founded(@name.trim(), @code, @keeps_books))
     } else {
       store.rename(copy @name.trim(), copy @code)
     }

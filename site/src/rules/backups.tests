@@ -1,14 +1,21 @@
 import ../sample/sample
+import ./books { Book }
 import ./fixtures
+import ./regulars { Card }
 import ./shops { unsaved }
 
-const empty = Shop { name: "Mine", books: [], cards: [], last_id: 0, code: "4321" }
+const empty = Shop("Mine", [], [], code: "4321")
 
 test "a backup brings back the books and the cards, and never holds or changes the code" {
-  text = write(Shop { ..sample.shop, code: "sesame" })
+  (stock, cards) = (sample.shop.books, sample.shop.cards)
+  text = write(Shop("Theirs", stock, cards, code: "sesame"))
   expect not text.contains("sesame")
-  expect restore(empty, text) == Shop { ..sample.shop, name: "Mine", code: "4321" }
+  expect restore(empty, text) == Shop("Mine", stock, cards, code: "4321")
 }
+
+// A shop's fields, with nothing to keep them sound.
+data Loose { name: Text, books: List<Book>, cards: List<Card>, last_id: Int }
+Loose is json.Json
 
 type Damage =
   | lost_book
@@ -20,7 +27,8 @@ type Damage =
   | high_count
 
 test "a damaged backup is refused" (damage: Damage) {
-  var shop = copy sample.shop
+  var shop = json.decode<Loose>(write(sample.shop))
+  expect restore(empty, json.encode(shop)) is not none
   match damage {
     :lost_book => _ = shop.books.remove(0)
     :same_book_id => shop.books.push(shop.books[0])
@@ -31,7 +39,7 @@ test "a damaged backup is refused" (damage: Damage) {
     :high_count => shop.last_id = Int.max_value()
   }
 
-  expect restore(empty, write(shop)) is none
+  expect restore(empty, json.encode(shop)) is none
 }
 
 test "an id isn't used again after an older backup is restored" {

@@ -2,6 +2,7 @@
 import random { Rng }
 import ./books { Book, BookId, Shelf }
 import ./regulars { Card }
+import ./shops { Shop }
 
 pub fn ids(numbers: [Int]) -> List<BookId> { numbers.map(number => BookId(number)) }
 
@@ -46,4 +47,10 @@ pub fn strung_out_cards(edit rng: Rng, count: Int) -> List<Card> {
 
 pub fn book(id: Int, title: Str, author: Str = "", shelf: Shelf = :other) -> Book {
   Book { id: BookId(id), title, author, shelf }
+}
+
+// Numbers the books and the cards from 1.
+pub fn shop_of(name: Str, titles: [Text], cards: [Card], code: Text? = none) -> Shop {
+  stock = List.filled_by(titles.size, i => book(i + 1, titles[i]))
+  Shop(name, stock, List.filled_by(cards.size, i => Card { ..cards[i], id: i + 1 }), code: code)
 }

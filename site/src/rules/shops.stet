@@ -10,12 +10,48 @@ pub const unsaved = 0
 // This is far more than a shop can use, so only a backup that was edited by hand gets near it.
 pub const highest_id = 1_000_000_000
 
-pub data Shop is Json {
-  name: Text,
-  books: List<Book>,
-  cards: List<Card>,
-  last_id: Int,  // Ids are never used again, so a customer's rejection can't pass to another book.
-  code: Text? = none,  // It unlocks the desk. Only the sample shop has none.
+// Ids are never used again, so a customer's rejection can't pass to another book.
+pub type Shop {
+  pub name: Text,
+  pub readonly books: List<Book>,
+  pub readonly cards: List<Card>,
+  pub readonly last_id: Int,
+  pub code: Text? = none,  // It unlocks the desk. Only the sample shop has none.
+}
+
+pub Shop is Json
+
+pub fn Shop.new(name: Str, books: [Book], cards: [Card], code: Text? = none) -> Shop {
+  ids = books.map(book => Int(book.id)) + cards.map(card => card.id)
+  shop = Shop { name, books, cards, last_id: ids.max() else 0, code }
+  if not shop.passes_inspection() { panic("the shop isn't sound") }
+  shop
+}
+
+// Returns a new shop with no cards, to take this one's place.
+pub fn Shop.founded(self, name: Str, code: Str, keeps_books: Bool) -> Shop {
+  Shop { name, books: if keeps_books { @books } else { [] }, cards: [], last_id: @last_id, code }
+}
+
+pub fn Shop.with_contents_of(self, other: Shop) -> Shop {
+  Shop { ..other, name: @name, code: @code, last_id: max(@last_id, other.last_id) }
+}
+
+pub fn Shop.passes_inspection(self) -> Bool {
+  known = Set.of(@books.map(book => book.id))
+  0 <= @last_id <= highest_id
+    and are_ids(@books.map(book => Int(book.id)), @last_id)
+    and are_ids(@cards.map(card => card.id), @last_id)
+    and @books.all(book => not book.title.is_blank())
+    and @cards.all(card => card_problem(card) is none)
+    and @cards.all(card => {
+      listed = Set.of(card.loved + card.gave_up)
+      known.has_all(listed) and listed.size == card.loved.size + card.gave_up.size
+    })
+}
+
+fn are_ids(ids: [Int], last_id: Int) -> Bool {
+  Set.of(ids).size == ids.size and ids.all(id => 1 <= id <= last_id)
 }
 
 pub table CardProblem | message: Str {

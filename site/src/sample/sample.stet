@@ -25,12 +25,7 @@ const last_names = [
 const stock = read_books()
 const box = invent_cards()
 
-pub const shop = Shop {
-  name: "Heron Lane Books",
-  books: stock,
-  cards: box,
-  last_id: max(stock.size, box.size),
-}
+pub const shop = Shop("Heron Lane Books", stock, box)
 
 pub fn id_of(title: Str) -> BookId {
   stock.first_where(book => book.title == title)?.id else panic("the sample has no such title")
