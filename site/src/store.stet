@@ -17,12 +17,7 @@ pub live is_saved = not @saved.has_failed
 
 pub fn replace_shop(other: Shop) { @saved.set(other) }
 
-pub fn rename(name: Str, code: Str) {
-  @saved.change(it => {
-    it.name = name
-    it.code = code
-  })
-}
+pub fn rename(name: Str, code: Str) { @saved.change(it => it.rename(name, code)) }
 
 pub fn put_card(card: Card) -> Bool { @saved.change(it => it.put_card(card)) }
 

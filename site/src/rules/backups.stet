@@ -1,18 +1,27 @@
 // A shop as a file, to keep safe or to take to another device.
 import json
 import ./shops { Shop }
+import ./soundness { is_sound, passes_inspection }
 
 // The desk's code is left out.
-pub fn write(take shop: Shop) -> Text {
-  shop.code = none
-  json.encode(shop)
-}
+pub fn write(shop: Shop) -> Text { json.encode(shop.without_code()) }
 
 // Returns `shop` with the backup's books and cards, or none if the backup is damaged.
 pub fn restore(shop: Shop, text: Str) -> Shop? {
   claim if result is some(restored) { restored.code == shop.code }
+  claim if result is some(restored) { restored.last_id >= shop.last_id }
+  claim if result is some(restored) and is_sound(shop) { is_sound(restored) }
 
   backup = try json.try_decode<Shop>(text)
-  if not backup.passes_inspection() { return none }
+  if not passes_inspection(backup) { return none }
   shop.with_contents_of(backup)
+}
+
+pub proof fn a_sound_shop_is_restored_whole(shop: Shop, desk: Shop) {
+  require is_sound(shop)
+
+  claim restore(desk, write(shop)) is some(restored)
+    and restored.books == shop.books
+    and restored.cards == shop.cards
+    and restored.last_id >= shop.last_id
 }

@@ -1,6 +1,6 @@
 import ../sample/sample
-import ./books { Book }
-import ./fixtures
+import ./books { Book, BookId }
+import ./fixtures { FewBooks }
 import ./regulars { Card }
 import ./shops { unsaved }
 
@@ -56,4 +56,30 @@ test "a shop that has used its last id can still be backed up, whatever is tried
 
   expect not shop.put_card(fixtures.card("Ann", [1_000_000_000]))
   expect shop.books.size == 1 and restore(empty, write(shop)) == shop
+}
+
+// The ids may be of things that aren't there, as they can be in a tab that has missed a change.
+type Change =
+  | put_book(id: FewBooks, title: Text)
+  | remove_book(id: FewBooks)
+  | put_card(id: FewBooks, reader: Text, loved: [FewBooks; 3], gave_up: FewBooks)
+  | remove_card(id: FewBooks)
+  | found(keeps_books: Bool)
+
+test "after any changes, a shop comes back whole from its backup" (changes: List<Change>) {
+  var shop = fixtures.shop_of("Mine", ["Emma", "Dune"], [], code: "4321")
+  for change in changes {
+    match change {
+      :put_book(id, title) => _ = shop.put_book(fixtures.book(id, title))
+      :remove_book(id) => shop.remove_book(BookId(id))
+      :put_card(id, reader, loved, gave_up) => {
+        card = fixtures.card(reader, loved.map(it => Int(it)), [gave_up])
+        _ = shop.put_card(Card { ..card, id })
+      }
+      :remove_card(id) => shop.remove_card(id)
+      :found(keeps_books) => shop = shop.founded("Mine", "4321", keeps_books)
+    }
+
+    expect restore(empty, write(shop)) == shop
+  }
 }

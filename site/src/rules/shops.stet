@@ -3,6 +3,7 @@ import json { Json }
 import ./books { Book, BookId }
 import ./names { name_key }
 import ./regulars { Card }
+import ./soundness { is_sound, is_sound_list, is_stocked, passes_inspection, reuses_no_id }
 
 // No book or card has this id, so it marks one that hasn't been saved yet.
 pub const unsaved = 0
@@ -12,46 +13,48 @@ pub const highest_id = 1_000_000_000
 
 // Ids are never used again, so a customer's rejection can't pass to another book.
 pub type Shop {
-  pub name: Text,
+  pub readonly name: Text,
   pub readonly books: List<Book>,
   pub readonly cards: List<Card>,
   pub readonly last_id: Int,
-  pub code: Text? = none,  // It unlocks the desk. Only the sample shop has none.
+  pub readonly code: Text? = none,  // It unlocks the desk. Only the sample shop has none.
 }
+  // Soundness isn't claimed of every Shop, since a saved one with a flaw could then not be opened.
+  claim every method {
+    if is_sound(old self) { is_sound(self) }
+  }
+  claim every method { reuses_no_id(old self, self) }
 
 pub Shop is Json
 
 pub fn Shop.new(name: Str, books: [Book], cards: [Card], code: Text? = none) -> Shop {
+  claim is_sound(result)
+
   ids = books.map(book => Int(book.id)) + cards.map(card => card.id)
   shop = Shop { name, books, cards, last_id: ids.max() else 0, code }
-  if not shop.passes_inspection() { panic("the shop isn't sound") }
+  if not passes_inspection(shop) { panic("the shop isn't sound") }
   shop
 }
 
 // Returns a new shop with no cards, to take this one's place.
 pub fn Shop.founded(self, name: Str, code: Str, keeps_books: Bool) -> Shop {
+  claim if is_sound(self) { is_sound(result) }
+  claim reuses_no_id(self, result) and result.cards.is_empty() and result.code == code
+
   Shop { name, books: if keeps_books { @books } else { [] }, cards: [], last_id: @last_id, code }
 }
 
+pub fn Shop.rename(edit self, name: Str, code: Str) {
+  @name = name
+  @code = code
+}
+
+pub fn Shop.without_code(self) -> Shop { Shop { ..self, code: none } }
+
 pub fn Shop.with_contents_of(self, other: Shop) -> Shop {
+  claim if is_sound(self) and is_sound(other) { is_sound(result) }
+
   Shop { ..other, name: @name, code: @code, last_id: max(@last_id, other.last_id) }
-}
-
-pub fn Shop.passes_inspection(self) -> Bool {
-  known = Set.of(@books.map(book => book.id))
-  0 <= @last_id <= highest_id
-    and are_ids(@books.map(book => Int(book.id)), @last_id)
-    and are_ids(@cards.map(card => card.id), @last_id)
-    and @books.all(book => not book.title.is_blank())
-    and @cards.all(card => card_problem(card) is none)
-    and @cards.all(card => {
-      listed = Set.of(card.loved + card.gave_up)
-      known.has_all(listed) and listed.size == card.loved.size + card.gave_up.size
-    })
-}
-
-fn are_ids(ids: [Int], last_id: Int) -> Bool {
-  Set.of(ids).size == ids.size and ids.all(id => 1 <= id <= last_id)
 }
 
 pub table CardProblem | message: Str {
@@ -87,6 +90,11 @@ fn Shop.tidied(self, card: Card) -> Card {
 
 // Returns those of the books that the shop has, once each.
 fn Shop.stocked(self, listed: [BookId]) -> List<BookId> {
+  claim is_sound_list(result, @books)
+  claim every id: BookId {
+    result.has(id) == (listed.has(id) and is_stocked(id, @books))
+  }
+
   var kept = List<BookId>()
   for id in listed {
     if @book(id) is not none and not kept.has(id) { kept.push(id) }
@@ -98,6 +106,14 @@ fn Shop.stocked(self, listed: [BookId]) -> List<BookId> {
 // Replaces the card that has the same id, or else adds this one. Returns false if it has a problem.
 // The form looks for those too, but its tab may have missed another's change.
 pub fn Shop.put_card(edit self, written: Card) -> Bool {
+  claim result == (old @problem_filing(written) is none)
+  claim result or self == old self
+  claim @books == old @books
+  claim every other in old @cards { other.id == written.id or @cards.has(other) }
+  claim if result {
+    any card in @cards { says_the_same(card, written, @books) }
+  }
+
   if @problem_filing(written) is not none { return false }
   card = @tidied(written)
   if @cards.find_where(it => it.id == card.id) is some(at) {
@@ -110,7 +126,18 @@ pub fn Shop.put_card(edit self, written: Card) -> Bool {
   true
 }
 
-pub fn Shop.remove_card(edit self, id: Int) { @cards.retain(card => card.id != id) }
+spec fn says_the_same(filed: Card, written: Card, stock: [Book]) -> Bool {
+  filed.reader == written.reader and every book in stock {
+    filed.loved.has(book.id) == written.loved.has(book.id)
+      and filed.gave_up.has(book.id) == written.gave_up.has(book.id)
+  }
+}
+
+pub fn Shop.remove_card(edit self, id: Int) {
+  claim every card in old @cards { @cards.has(card) == (card.id != id) }
+
+  @cards.retain(card => card.id != id)
+}
 
 pub table BookProblem | message: Str {
   untitled            | "A book needs a title."
@@ -135,6 +162,11 @@ fn is_same_book(book: Book, other: Book) -> Bool {
 // Replaces the book that has the same id, or else adds this one. Returns its id, or none if it has
 // a problem.
 pub fn Shop.put_book(edit self, book: Book) -> BookId? {
+  claim (result is none) == (old @book_problem(book) is not none)
+  claim if result is some(id) { @books.has(Book { ..book, id }) } else { self == old self }
+  claim @cards == old @cards
+  claim every other in old @books { other.id == book.id or @books.has(other) }
+
   if @book_problem(book) is not none { return none }
   if @books.find_where(it => it.id == book.id) is some(at) {
     @books[at] = book
@@ -148,6 +180,9 @@ pub fn Shop.put_book(edit self, book: Book) -> BookId? {
 
 // A book stays for as long as a card lists it.
 pub fn Shop.remove_book(edit self, id: BookId) {
+  claim @cards == old @cards
+  claim every other in old @books { other.id == id or @books.has(other) }
+
   if @cards.any(card => card.loved.has(id) or card.gave_up.has(id)) { return }
   @books.retain(book => book.id != id)
 }
