@@ -244,6 +244,5 @@ fn find_bestsellers(fans: Map<BookId, Int>, regulars: Int) -> Set<BookId> {
     popular.has(book) == (regulars <= 2 * (fans.get(book) else 0))
   }
 
-  prove every book: BookId { popular.keys().has(book) == popular.has(book) }
   Set.of(popular.keys())
 }

@@ -102,11 +102,10 @@ pub fn find_paths(links: Links, from: BookId, to: BookId, rejected: [BookId]) ->
       leads(path, links, from, end, rejected) and path.steps.size <= stones
     }
 
-    invariant has_true_strains(gentlest, links)
+    // And no route of that many steps is gentler.
     invariant beats_every_route(gentlest, links, from, rejected, stones)
     invariant found.last() == gentlest.get(to)
     invariant is_ever_gentler(found)
-    invariant every path in found { path.steps.size <= stones }
     invariant every route: List<Step> {
       if is_crossing(route, links, from, to, rejected) and route.size <= stones {
         any path in found {

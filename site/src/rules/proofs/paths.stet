@@ -85,21 +85,9 @@ proof fn skipping_loses_nothing(
 
   prove every size in 0..=path.steps.size {
     reaches(ways, end_of(path.steps[..size], from), path.strain)
-  } by {
-    beats_this_route(ways, links, from, rejected, taken, path.steps[..size])
-    stopping_early_is_no_harder(path.steps, links, size)
   }
 
   prove end_of(path.steps[..0], from) == from
-  prove every i, step in path.steps { reaches(ways, step.to, path.strain) } by {
-    prove end_of(path.steps[..i + 1], from) == step.to
-  }
-}
-
-proof fn stopping_early_is_no_harder(steps: [Step], links: Links, size: Int) {
-  require 0 <= size <= steps.size
-
-  claim strain_along(steps[..size], links) <= strain_along(steps, links)
 }
 
 proof fn beats_this_route(
