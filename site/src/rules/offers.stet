@@ -3,8 +3,8 @@
 import ./books { BookId }
 import ./links { Links }
 import ./paths { Path, find_paths, is_crossing, leads, strain_along, worth_offering }
-import ./steps { Step, steps_along }
-import ./suggestions { Suggestion, score, suggest }
+import ./steps { Step, is_supported, steps_along }
+import ./suggestions { Suggestion, are_echoes, score, suggest }
 import ./visits { Visit }
 
 // As much of the saved trail as the cards still support.
@@ -27,7 +27,15 @@ pub fn trail_of(links: Links, visit: Visit) -> List<BookId> {
 
 pub fn next_books(links: Links, visit: Visit) -> List<Suggestion> {
   claim every it in result { not visit.rejected.has(it.step.to) }
-  claim every it in result { it.pull == score(links, trail_of(links, visit), it.step.to) }
+  claim every it in result {
+    trail = trail_of(links, visit)
+    trail.last() == it.step.from
+      and is_supported(it.step, links)
+      and are_echoes(it.echoes, links, trail[..trail.size - 1], it.step.to)
+      and it.pull == score(links, trail, it.step.to)
+  }
+
+  claim every i in 1..result.size { result[i - 1].pull >= result[i].pull }
   claim every book: BookId {
     trail = trail_of(links, visit)
     is_near = trail.last() is some(last) and links.between(last, book) is not none
