@@ -4,7 +4,7 @@ import ../rules/backups
 import ../rules/fixtures { book }
 import ../rules/shops { unsaved }
 import ../small_shop { locked_books, open_shop, pick, small_books }
-import ./clerk { enter_card, totals, unlock }
+import ./clerk { choose_file, enter_card, totals, unlock }
 
 with test_tabs
 
@@ -14,11 +14,6 @@ fn open_back_room() -> BrowserTab {
   enter_card(tab, "Ivy", ["emma"])
   tab.click("Back room")
   tab
-}
-
-fn choose_file(tab: BrowserTab, text: Str) {
-  tab.add_file("backup.json", "application/json", text.bytes)
-  tab.type(css("input[type=file]"), "backup.json")
 }
 
 test "restoring a backup asks first, and leaves the desk's lock as it was" {

@@ -21,5 +21,10 @@ pub fn enter_card(tab: BrowserTab, reader: Str, loved: [Str]) {
   tab.click("File the card")
 }
 
+pub fn choose_file(tab: BrowserTab, text: Str) {
+  tab.add_file("backup.json", "application/json", text.bytes)
+  tab.type(css("input[type=file]"), "backup.json")
+}
+
 // The cards, the readers, the linked books and the links.
 pub fn totals(tab: BrowserTab) -> List<Text> { tab.texts(css(".stats dd")) }

@@ -1,5 +1,9 @@
-import test_tabs { css, open_tab }
-import ./clerk { enter_card, totals, unlock }
+import json
+import test_tabs { BrowserTab, css, open_tab }
+import ../rules/backups
+import ../rules/fixtures { shop_of }
+import ../small_shop { locked_books, open_shop, pick }
+import ./clerk { choose_file, enter_card, totals, unlock }
 
 with test_tabs
 
@@ -45,4 +49,50 @@ test "a shop can start with no books, and a half-written card doesn't come with 
 
   tab.click("Open the shop")
   expect totals(tab) == ["0", "0", "0 of 0", "0"] and tab.value("Reader's name") == ""
+}
+
+fn two_desks() -> (BrowserTab, BrowserTab) {
+  (first, second) = (open_shop(locked_books()), open_tab("/"))
+  unlock(first)
+  unlock(second)
+  first.click("Back room")
+  (first, second)
+}
+
+test "a card that another tab is correcting isn't left on the sample's open desk" {
+  (first, second) = two_desks()
+  second.click("Correct Gus 1's card")
+  expect second.is_visible("Correct a card")
+  for label in ["Erase the shop", "Replace"] { first.click(label) }
+
+  expect second.is_visible("Start your own shop") and not second.is_visible("Correct a card")
+}
+
+test "a restore doesn't turn the books on another tab's card into different ones" {
+  (first, second) = two_desks()
+  pick(second, "Loved", "emma")
+  choose_file(first, backups.write(shop_of("Other", ["Jaws"], [])))
+  first.click("Replace")
+  expect second.texts(css(".chip")) == []
+}
+
+test "a tab that still shows the sample can't erase a real shop" {
+  tab = open_tab("/")
+  tab.click("Bookseller")
+  tab.store(:local, "shop", json.encode(locked_books()), is_heard: false)
+  for label in ["Back room", "Erase the shop", "Replace"] { tab.click(label) }
+
+  expect tab.is_visible("Unlock")
+  unlock(tab)
+  expect totals(tab)[0] == "35"
+}
+
+test "a restore doesn't take a card that was filed while it was asking" {
+  (first, second) = two_desks()
+  choose_file(first, backups.write(locked_books()))
+  expect first.is_visible("Replace this shop's 35 cards with the backup's 35?")
+  enter_card(second, "Ivy", ["emma"])
+  first.click("Replace")
+  expect totals(first)[0] == "36"
+  expect first.is_visible("The shop has just changed in another tab, so it wasn't replaced.")
 }
