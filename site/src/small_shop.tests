@@ -38,6 +38,8 @@ pub fn open_shop(shop: Shop, browser: Str = "tab") -> BrowserTab {
   tab
 }
 
+pub fn saved_shop(tab: BrowserTab) -> Text { tab.stored(:local, "shop") else "" }
+
 // Types in a field that offers books, and takes the first.
 pub fn pick(tab: BrowserTab, field: Str, words: Str) {
   tab.type(field, words)

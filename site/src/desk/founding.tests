@@ -2,8 +2,9 @@ import json
 import test_tabs { BrowserTab, css, open_tab }
 import ../rules/backups
 import ../rules/fixtures { shop_of }
-import ../small_shop { locked_books, open_shop, pick }
+import ../small_shop { locked_books, open_shop, pick, saved_shop }
 import ./clerk { choose_file, enter_card, totals, unlock }
+import ./jobs { Job, begin, finish, tiny_shop }
 
 with test_tabs
 
@@ -95,4 +96,22 @@ test "a restore doesn't take a card that was filed while it was asking" {
   first.click("Replace")
   expect totals(first)[0] == "36"
   expect first.is_visible("The shop has just changed in another tab, so it wasn't replaced.")
+}
+
+test "no job that was begun in one shop changes the next, whether or not its tab has heard" {
+  set_time_limit(300s)
+  other = open_shop(tiny_shop(), browser: "other")
+  unlock(other)
+  replacing = each(Job.restore, Job.erase)
+  begin(other, replacing)
+  finish(other, replacing)
+
+  (job, is_heard) = (each(Job.all), each(true, false))
+  tab = open_shop(tiny_shop())
+  unlock(tab)
+  begin(tab, job)
+  tab.store(:local, "shop", saved_shop(other), is_heard: is_heard)
+  finish(tab, job)
+  expect saved_shop(tab) == saved_shop(other) and totals(tab) == totals(other)
+  expect tab.count(css("dialog, .chip")) == 0
 }
