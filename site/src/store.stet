@@ -8,6 +8,7 @@ import ./sample/sample
 live saved = storage.slot("shop", sample.shop)
 
 pub live shop = @saved.value
+pub live edition = @shop.edition()
 
 // Whether the sample is standing in for a saved shop that can't be read.
 pub live is_damaged = @saved.is_unreadable
@@ -15,14 +16,27 @@ pub live is_damaged = @saved.is_unreadable
 // Whether the browser kept the latest change.
 pub live is_saved = not @saved.has_failed
 
-pub fn replace_shop(other: Shop) { @saved.set(other) }
+// Returns false if the saved shop is no longer the one that was seen.
+pub fn replace_shop(seen: Shop, next: Shop) -> Bool {
+  @saved.change(it => {
+    it = it.replaced(seen, next) else return false
+    true
+  })
+}
 
-pub fn rename(name: Str, code: Str) { @saved.change(it => it.rename(name, code)) }
+pub fn rename(name: Str, code: Str) -> Bool { change(it => it.rename(name, code)) is not none }
 
-pub fn put_card(card: Card) -> Bool { @saved.change(it => it.put_card(card)) }
+pub fn put_card(card: Card) -> Bool { change(it => it.put_card(card)) else false }
 
-pub fn remove_card(id: Int) { @saved.change(it => it.remove_card(id)) }
+pub fn remove_card(id: Int) { _ = change(it => it.remove_card(id)) }
 
-pub fn put_book(book: Book) -> BookId? { @saved.change(it => it.put_book(book)) }
+pub fn put_book(book: Book) -> BookId? { try change(it => it.put_book(book)) }
 
-pub fn remove_book(id: BookId) { @saved.change(it => it.remove_book(id)) }
+pub fn remove_book(id: BookId) { _ = change(it => it.remove_book(id)) }
+
+// A tab that has slept may not know that the shop was replaced. Its change is then refused, with
+// none, and it catches up.
+fn change<R: Owned>(make: pure fn(edit Shop) -> R) -> R? {
+  known = copy @edition
+  @saved.change(it => if it.edition() == known { some(make(edit it)) } else { none })
+}

@@ -17,8 +17,8 @@ pub view BackRoom() {
   task ask_before_replacing {
     run while @replacement is not none
 
-    shop = copy (@replacement else return)
-    if await confirm_move(shop) { move_to(shop) }
+    (seen, next) = (copy store.shop, copy (@replacement else return))
+    if await confirm_move(next) { _ = move_to(seen, next) }
     @replacement = none
   }
 

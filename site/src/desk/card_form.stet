@@ -15,11 +15,11 @@ const blank = Card { id: unsaved, reader: "", loved: [], gave_up: [] }
 // It's kept here, so that a half-written card is still there after serving a customer.
 var new_card = blank
 
-pub fn discard_new_card() { @new_card = blank }
+fn discard_new_card() { @new_card = blank }
 
-// Another tab may erase the shop, and the sample's desk is open to anyone.
+// Its books would be others in the next shop, and the sample's desk is open to anyone.
 task discard_with_the_shop {
-  restart on display.is_sample
+  restart on store.edition
 
   discard_new_card()
 }

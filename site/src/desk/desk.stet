@@ -17,7 +17,8 @@ table Drawer | label: Str {
   back_room  | "Back room"
 }
 
-pub view Desk() { <Guarded><OpenDesk/></Guarded> }
+// The key keeps a dialog about one shop from staying open in the next.
+pub view Desk() { <Guarded><OpenDesk key={store.edition}/></Guarded> }
 
 view OpenDesk() {
   var drawer = Drawer.cards

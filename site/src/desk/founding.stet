@@ -1,19 +1,24 @@
 // Going from the sample shop to a real one.
 import widgets/dialog
+import widgets/toasts
 import ../customer/customer
 import ../rules/shops { Shop }
 import ../store
-import ./card_form
 import ./lock
 import ../display
 
 const shortest_code = 4
 
-// A trail or a half-written card would mean other books in another shop, so they go too.
-pub fn move_to(shop: Shop) {
-  store.replace_shop(shop)
+// Returns false if the shop has changed since it was seen. A trail would mean other books in
+// another shop, so that goes too.
+pub fn move_to(seen: Shop, next: Shop) -> Bool {
+  if not store.replace_shop(seen, next) {
+    toasts.show("The shop has just changed in another tab, so it wasn't replaced.", kind: :error)
+    return false
+  }
+
   customer.leave()
-  card_form.discard_new_card()
+  true
 }
 
 pub view SampleNotice() {
@@ -41,13 +46,14 @@ pub view ShopDialog(on.close) {
   fn submit() {
     @has_tried = true
     if @problem is not none { return }
-    lock.open_with(@code)
-    if display.is_sample {
-      move_to(store.shop.founded(@name.trim(), @code, @keeps_books))
+    seen = copy store.shop
+    is_done = if display.is_sample {
+      move_to(seen, seen.founded(@name.trim(), @code, @keeps_books))
     } else {
       store.rename(copy @name.trim(), copy @code)
     }
 
+    if is_done { lock.open_with(@code) }
     on.close()
   }
 

@@ -10,18 +10,18 @@ pub fn tiny_shop() -> Shop {
   shop_of("Tiny", ["Emma", "Dune", "Typo"], [card("Gus", [1, 2])], code: "4321")
 }
 
-pub table Job       | last_button: Str {
-  new_card          | "File the card"
-  card_title        | "Save the book"
-  correction        | "File the card"
-  correction_title  | "Save the book"
-  card_removal      | "Remove"
-  new_book          | "Save the book"
-  book_correction   | "Save the book"
-  book_removal      | "Remove"
-  new_code          | "Save"
-  restore           | "Replace"
-  erase             | "Replace"
+pub table Job      | last_button: Str {
+  new_card         | "File the card"
+  card_title       | "Save the book"
+  correction       | "File the card"
+  correction_title | "Save the book"
+  card_removal     | "Remove"
+  new_book         | "Save the book"
+  book_correction  | "Save the book"
+  book_removal     | "Remove"
+  new_code         | "Save"
+  restore          | "Replace"
+  erase            | "Replace"
 }
 
 // Does all of the job but its last press, at the tiny shop's open desk.
@@ -60,4 +60,6 @@ pub fn finish(tab: BrowserTab, job: Job) {
 }
 
 // It has the tiny shop's ids, for other things.
-fn other_shop() -> Shop { shop_of("Other", ["Jaws", "Heidi", "Slip"], [card("Una", [1, 2])]) }
+fn other_shop() -> Shop {
+  shop_of("Other", ["Jaws", "Heidi", "Slip"], [card("Una", [1, 2])])
+}

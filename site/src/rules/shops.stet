@@ -11,13 +11,14 @@ pub const unsaved = 0
 // This is far more than a shop can use, so only a backup that was edited by hand gets near it.
 pub const highest_id = 1_000_000_000
 
-// Ids are never used again, so a customer's rejection can't pass to another book.
+// Within an edition, ids are never used again, so a rejection can't pass to another book.
 pub type Shop {
   pub readonly name: Text,
   pub readonly books: List<Book>,
   pub readonly cards: List<Card>,
   pub readonly last_id: Int,
   pub readonly code: Text? = none,  // It unlocks the desk. Only the sample shop has none.
+  replacements: Int = 0,
 }
   // Soundness isn't claimed of every Shop, since a saved one with a flaw could then not be opened.
   claim every method {
@@ -26,6 +27,11 @@ pub type Shop {
   claim every method { reuses_no_id(old self, self) }
 
 pub Shop is Json
+
+// Founding, restoring or erasing a shop begins a new edition, whose ids may mean other things.
+pub data Edition { number: Int, is_sample: Bool }
+
+pub fn Shop.edition(self) -> Edition { Edition { number: @replacements, is_sample: @code is none } }
 
 pub fn Shop.new(name: Str, books: [Book], cards: [Card], code: Text? = none) -> Shop {
   claim is_sound(result)
@@ -41,7 +47,7 @@ pub fn Shop.founded(self, name: Str, code: Str, keeps_books: Bool) -> Shop {
   claim if is_sound(self) { is_sound(result) }
   claim reuses_no_id(self, result) and result.cards.is_empty() and result.code == code
 
-  Shop { name, books: if keeps_books { @books } else { [] }, cards: [], last_id: @last_id, code }
+  Shop { ..self, name, books: if keeps_books { @books } else { [] }, cards: [], code }
 }
 
 pub fn Shop.rename(edit self, name: Str, code: Str) {
@@ -55,6 +61,21 @@ pub fn Shop.with_contents_of(self, other: Shop) -> Shop {
   claim if is_sound(self) and is_sound(other) { is_sound(result) }
 
   Shop { ..other, name: @name, code: @code, last_id: max(@last_id, other.last_id) }
+}
+
+// Returns `next` as a new edition, or none unless this is just the shop that the bookseller saw
+// when they agreed to lose it.
+pub fn Shop.replaced(self, seen: Shop, next: Shop) -> Shop? {
+  claim (result is none) == (self != seen)
+  claim if result is some(shop) {
+    shop.edition().number > @edition().number
+      and shop == Shop { ..next, replacements: shop.replacements }
+  }
+
+  claim if result is some(shop) and is_sound(next) { is_sound(shop) }
+
+  if self != seen { return none }
+  Shop { ..next, replacements: @replacements + 1 }
 }
 
 pub table CardProblem | message: Str {
