@@ -92,3 +92,13 @@ test "the page says when the ends are the same book, or aren't joined at all" {
   pick(tab, "To a book you mean to read", "island")
   expect tab.has_text(css(".verdict"), "don't join these two") and has_counts(tab, [])
 }
+
+test "naming a rejected book as one end doesn't quietly make it a stone again" {
+  tab = open_shop(small_books())
+  plan(tab, "emma", "ulysses")
+  tab.click("Not for me: Rebecca")
+  pick(tab, "From a book you know", "rebecca")
+  tab.press("escape")
+  pick(tab, "From a book you know", "emma")
+  expect titles(tab) == ["Emma", "Dune", "Circe", "Dubliners", "Ulysses"]
+}
