@@ -31,18 +31,11 @@ pub type Move =
   | set_familiar(BookId)
   | set_daunting(BookId)
 
-// Choosing a rejected book by name is a change of mind. Nothing else takes a rejection back.
-pub spec fn asks_for(move: Move, book: BookId) -> Bool {
-  match move {
-    :start(it) | :reconsider(it) | :set_familiar(it) | :set_daunting(it) => it == book
-    else => false
-  }
-}
-
 pub fn Visit.make(edit self, move: Move) {
+  // A rejection lasts until the customer takes that very one back.
   claim every book: BookId {
     @rejected.has(book)
-      == (move == :reject(book) or ((old @rejected).has(book) and not asks_for(move, book)))
+      == (move == :reject(book) or ((old @rejected).has(book) and move != :reconsider(book)))
   }
 
   match move {
