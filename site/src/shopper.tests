@@ -100,5 +100,10 @@ fn search(tab: BrowserTab, edit rng: Rng, field: Str) -> Text? {
   tab.type(field, number.zero_pad(2))
   is_found = tab.count(css("[role=option]", showing: title_of(number))) > 0
   tab.press(if is_found { "enter" } else { "escape" })
+  if tab.is_visible("Bring it back") {
+    tab.press("escape")
+    return none
+  }
+
   if is_found { title_of(number) } else { none }
 }

@@ -15,13 +15,6 @@ data Memory {
 }
 
 fn Memory.note(edit self, deed: Deed) {
-  if deed is :started(title)
-      | :brought_back(title)
-      | :chose_familiar(title)
-      | :chose_daunting(title) {
-    @rejected.retain(it => it != title)
-  }
-
   match deed {
     :started(title) => {
       @trail = [title]
@@ -39,7 +32,8 @@ fn Memory.note(edit self, deed: Deed) {
     :chose_familiar(title) => @familiar = title
     :chose_daunting(title) => @daunting = title
     :left => self = Memory {}
-    :brought_back(_) | :looked_around => {}
+    :brought_back(title) => @rejected.retain(it => it != title)
+    :looked_around => {}
   }
 }
 

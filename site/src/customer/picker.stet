@@ -1,14 +1,30 @@
 // A field that finds a book by its title or its author.
 import widgets/combobox { Combobox }
+import widgets/dialog
 import ../display
-import ../rules/books { BookId }
+import ../rules/books { Book, BookId }
 import ../rules/browsing
+import ./customer
 
 const most_matches = 40
 
 pub view BookPicker(label: Str, placeholder: Str, on.pick: BookId) {
   var typed = ""
   live found = browsing.search(display.catalog, @typed)
+
+  // A search is the only place where a rejected book is still offered.
+  action choose(book: Book) {
+    restart if running
+
+    @typed = ""
+    if customer.visit.rejected.has(book.id) {
+      question = "You said that {book.title} isn't for you. Bring it back?"
+      if not await dialog.confirm(question, accept: "Bring it back") { return }
+      customer.make(:reconsider(book.id))
+    }
+
+    await on.pick(book.id)
+  }
 
   <Combobox
     aria-label={label}
@@ -18,10 +34,7 @@ pub view BookPicker(label: Str, placeholder: Str, on.pick: BookId) {
     mode={:auto_highlight}
     no_options="No book by that name has enough readers yet."
     on.input={@typed = value}
-    on.pick={
-      @typed = ""
-      on.pick(value.id)
-    }
+    on.pick={choose(value)}
   >
     view row(book) {
       <span>{book.title} " " <small class="muted">{book.author}</small></span>

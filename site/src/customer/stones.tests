@@ -102,3 +102,18 @@ test "naming a rejected book as one end doesn't quietly make it a stone again" {
   pick(tab, "From a book you know", "emma")
   expect titles(tab) == ["Emma", "Dune", "Circe", "Dubliners", "Ulysses"]
 }
+
+test "a rejected book can be chosen by name, once the customer has said to bring it back" {
+  (screen, field, place) = each(
+    ("New trail", "A book you love", "h1"),
+    ("Stepping stones", "From a book you know", ".near h2"),
+    ("Stepping stones", "To a book you mean to read", ".far h2"),
+  )
+  tab = open_shop(small_books())
+  for label in ["Start from Emma", "Not for me: Rebecca", screen] { tab.click(label) }
+
+  pick(tab, field, "rebecca")
+  expect tab.is_visible("You said that Rebecca isn't for you. Bring it back?")
+  tab.click("Bring it back")
+  expect tab.texts(css(place)) == ["Rebecca"] and tab.count(css(".pile")) == 0
+}

@@ -1,6 +1,5 @@
 // The bookseller's side of the page.
 import icons { Icon }
-import widgets/dialog
 import widgets/tabs
 import ../display
 import ../store
@@ -55,7 +54,6 @@ view OpenDesk() {
         :back_room => <BackRoom/>
       }
     </tabs.Panel>
-    <dialog.ConfirmDialog/>
   </section>
 }
 

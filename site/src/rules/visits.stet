@@ -39,8 +39,8 @@ pub fn Visit.make(edit self, move: Move) {
   }
 
   match move {
+    :start(book) | :set_familiar(book) | :set_daunting(book) if @rejected.has(book) => {}
     :start(book) => {
-      @forgive(book)
       @trail = [book]
       @familiar = book
     }
@@ -48,15 +48,9 @@ pub fn Visit.make(edit self, move: Move) {
     :go_back(book) => if @trail.find(book) is some(at) { @trail.truncate(at + 1) }
     :clear_trail => @trail = []
     :reject(book) => @reject(book)
-    :reconsider(book) => @forgive(book)
-    :set_familiar(book) => {
-      @forgive(book)
-      @familiar = book
-    }
-    :set_daunting(book) => {
-      @forgive(book)
-      @daunting = book
-    }
+    :reconsider(book) => @rejected.retain(other => other != book)
+    :set_familiar(book) => @familiar = book
+    :set_daunting(book) => @daunting = book
   }
 }
 
@@ -76,5 +70,3 @@ fn Visit.reject(edit self, book: BookId) {
   if @daunting == book { @daunting = none }
   @rejected.push(book)
 }
-
-fn Visit.forgive(edit self, book: BookId) { @rejected.retain(other => other != book) }
