@@ -43,3 +43,18 @@ test "the desk locks three minutes after the last touch, even in the middle of a
   unlock(tab)
   expect shows_cards(tab) and not tab.is_visible("Remove Gus 1's card?")
 }
+
+test "the desk stays open for someone who works in a dialog by keyboard" {
+  tab = open_shop(locked_books())
+  unlock(tab)
+  tab.click("Correct Gus 1's card")
+  for key in ["tab", "backspace"] {
+    wait(2m)
+    tab.press(key)
+  }
+
+  wait(170s)
+  expect shows_cards(tab)
+  wait(11s)
+  expect not shows_cards(tab)
+}
