@@ -26,12 +26,17 @@ pub view Guarded(children: view()) {
     close()
   }
 
-  <div
-    role="presentation"
-    on.pointerdown={@touches += 1}
-    on.keydown={@touches += 1}
-    on.input={@touches += 1}
-  >
+  // A handler here wouldn't hear the keys that are pressed in a dialog.
+  task count_touches {
+    run while @given is not none
+
+    loop {
+      _ = await Window.wait_for_input(false)
+      @touches += 1
+    }
+  }
+
+  <div role="presentation" on.input={@touches += 1}>
     if @is_open { children() } else { <CodeForm/> }
   </div>
 }
