@@ -1,7 +1,7 @@
 import test_tabs { BrowserTab, css, wait }
-import ../small_shop { open_shop }
+import ../small_shop { open_shop, saved_shop }
 import ./clerk { unlock }
-import ./jobs { begin, finish, tiny_shop }
+import ./jobs { Job, begin, finish, tiny_shop }
 
 with test_tabs
 
@@ -26,4 +26,37 @@ test "the browser asks before losing a card that's half written, or that it coul
   if each(false, true) { finish(tab, :new_card) }
   tab.reload()
   expect tab.browser_messages() == ["Leave site?"]
+}
+
+// The rest are a question or a code, which mustn't wait for whoever comes to the desk next.
+fn written_jobs() -> List<Job> {
+  Job.all.filter(it => it is not (:card_removal | :book_removal | :new_code | :restore | :erase))
+}
+
+test "any writing that the lock interrupts can be finished, and saves just the same" {
+  set_time_limit(120s)
+  job = each(written_jobs())
+  undisturbed = open_tiny_desk(browser: "other")
+  begin(undisturbed, job)
+  finish(undisturbed, job)
+  chips = undisturbed.texts(css(".chip"))
+
+  tab = open_tiny_desk()
+  begin(tab, job)
+  wait(4m)
+  expect tab.count(css("dialog, .chip")) == 0 and saved_shop(tab) != saved_shop(undisturbed)
+  unlock(tab)
+  finish(tab, job)
+  expect saved_shop(tab) == saved_shop(undisturbed) and tab.texts(css(".chip")) == chips
+}
+
+test "the browser asks before a reload just when some writing is unsaved" {
+  set_time_limit(120s)
+  (job, is_finished) = (each(written_jobs()), each(false, true))
+  tab = open_tiny_desk()
+  begin(tab, job)
+  if is_finished { finish(tab, job) }
+  tab.reload()
+  is_unsaved = not is_finished or job is :card_title | :correction_title  // Those leave a card.
+  expect tab.browser_messages().has("Leave site?") == is_unsaved
 }
