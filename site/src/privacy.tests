@@ -79,7 +79,7 @@ fn begin(tab: BrowserTab, chore: Chore) {
       tab.click("Correct Secret")
       tab.click("Save the book")
     }
-    :correcting => tab.click("Correct Gus 1's card")
+    :correcting => if not tab.is_visible("Correct a card") { tab.click("Correct Gus 1's card") }
     :removing => tab.click("Remove Gus 1's card")
   }
 }

@@ -12,12 +12,11 @@ pub fn new_book(title: Str) -> Book {
   Book { id: BookId(unsaved), title, author: "", shelf: :other }
 }
 
-pub view BookDialog(book: Book, on.saved: BookId, on.close) {
-  var draft = copy book
+pub view BookDialog(edit draft: Book, on.saved: BookId, on.close) {
   var has_tried = false
   live tidy = Book { ..@draft, title: @draft.title.trim(), author: @draft.author.trim() }
   live problem = store.shop.book_problem(@tidy)
-  live heading = if book.id == BookId(unsaved) { "A new book" } else { "Correct a book" }
+  live heading = if @draft.id == BookId(unsaved) { "A new book" } else { "Correct a book" }
 
   fn submit() {
     @has_tried = true

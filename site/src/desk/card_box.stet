@@ -1,20 +1,17 @@
 // Every card that has been filed, to look up, correct or remove.
 import fields
 import extra/data_table { DataTable, actions_column, column }
-import widgets/dialog
 import ../rules/books { BookId }
 import ../rules/names { name_key }
 import ../rules/regulars { Card }
 import ../rules/shops { Shop }
 import ../store
-import ./card_form { CardForm }
 import ./row_buttons { RowButtons }
 
 pub data CardRow { id: Int, reader: Text, loved: Text, gave_up: Text, is_repeat: Bool }
 pub CardRow is fields.Fields
 
-pub view CardBox() {
-  var correcting: Card? = none
+pub view CardBox(on.correct: Card) {
   var query = data_table.Query { page_size: 10 }
   live rows = card_rows(store.shop)
   live columns = [
@@ -35,7 +32,7 @@ pub view CardBox() {
           </span>
           "actions" => <RowButtons
             name="{row.reader}'s card"
-            on.correct={@correcting = store.shop.cards.first_where(it => it.id == row.id)}
+            on.correct={on.correct(store.shop.cards.first_where(it => it.id == row.id) else return)}
             on.remove={store.remove_card(row.id)}
           />
           else => <span class="titles">{@table.cell_text(row, field)}</span>
@@ -43,19 +40,6 @@ pub view CardBox() {
       }
     </DataTable>
   </div>
-  if @correcting is some(card) {
-    <Correction key={card.id} card={card} on.close={@correcting = none}/>
-  }
-}
-
-view Correction(card: Card, on.close) {
-  var draft = copy card
-
-  <dialog.AlertDialog class="bare" aria-label="Correction" on.close={on.close()}>
-    <CardForm heading="Correct a card" card={edit @draft} takes_focus={true} on.filed={on.close()}>
-      <button type="button" on.click={on.close()}>"Cancel"</button>
-    </CardForm>
-  </dialog.AlertDialog>
 }
 
 // The newest comes first. A card is a repeat if its reader has an earlier one.

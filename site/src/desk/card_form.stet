@@ -1,6 +1,8 @@
 // Copying a regular's card into the shop.
+import widgets/dialog
 import widgets/toasts
 import ../display
+import ../rules/books { Book }
 import ../rules/regulars { Card }
 import ../rules/shops { unsaved }
 import ../store
@@ -8,47 +10,45 @@ import ./book_form { BookDialog, new_book }
 import ./book_list { BookList }
 
 // A book on the card that the shop doesn't have yet.
-data NewTitle { title: Text, is_loved: Bool }
+pub data NewTitle { book: Book, is_loved: Bool }
 
-const blank = Card { id: unsaved, reader: "", loved: [], gave_up: [] }
-
-// It's kept here, so that a half-written card is still there after serving a customer.
-var new_card = blank
-
-fn discard_new_card() { @new_card = blank }
-
-// Its books would be others in the next shop, and the sample's desk is open to anyone.
-task discard_with_the_shop {
-  restart on store.edition
-
-  discard_new_card()
+pub data CardDraft {
+  card: Card = Card { id: unsaved, reader: "", loved: [], gave_up: [] },
+  adding: NewTitle? = none,
 }
 
-pub view NewCard() {
+pub view NewCard(edit draft: CardDraft) {
   var filed = 0
 
   <CardForm
     key={@filed}
     heading="A new card"
-    card={edit @new_card}
+    draft={edit @draft}
     takes_focus={@filed > 0}
     on.filed={
-      discard_new_card()
+      @draft = CardDraft {}
       @filed += 1
     }
   />
 }
 
-pub view CardForm(heading: Str, edit card: Card, takes_focus: Bool, on.filed, children: view()) {
+pub view Correction(edit draft: CardDraft, on.close) {
+  <dialog.AlertDialog class="bare" aria-label="Correction" on.close={on.close()}>
+    <CardForm heading="Correct a card" draft={edit @draft} takes_focus={true} on.filed={on.close()}>
+      <button type="button" on.click={on.close()}>"Cancel"</button>
+    </CardForm>
+  </dialog.AlertDialog>
+}
+
+view CardForm(heading: Str, edit draft: CardDraft, takes_focus: Bool, on.filed, children: view()) {
   var has_tried = false
   var typed_loved = ""
   var typed_gave_up = ""
-  var adding: NewTitle? = none
-  live tidy = Card { ..@card, reader: @card.reader.trim() }
+  live tidy = Card { ..@draft.card, reader: @draft.card.reader.trim() }
   live problem = unpicked(@typed_loved)
     else unpicked(@typed_gave_up)
     else store.shop.problem_filing(@tidy).map(it => Text(it.message))
-  live others = store.shop.other_cards_by(@card)
+  live others = store.shop.other_cards_by(@draft.card)
 
   fn submit() {
     @has_tried = true
@@ -60,7 +60,7 @@ pub view CardForm(heading: Str, edit card: Card, takes_focus: Bool, on.filed, ch
     <h2>{heading}</h2>
     <label>
       <span class="eyebrow">"Reader's name"</span>
-      <input autocomplete="off" autofocus={takes_focus} value={edit @card.reader}/>
+      <input autocomplete="off" autofocus={takes_focus} value={edit @draft.card.reader}/>
     </label>
     if @others.first() is some(other) {
       <p class="repeat" role="status">
@@ -70,27 +70,28 @@ pub view CardForm(heading: Str, edit card: Card, takes_focus: Bool, on.filed, ch
     }
     <BookList
       label="Loved"
-      listed={edit @card.loved}
+      listed={edit @draft.card.loved}
       typed={edit @typed_loved}
-      on.new_title={@adding = NewTitle { title: value, is_loved: true }}
+      on.new_title={@draft.adding = NewTitle { book: new_book(value), is_loved: true }}
     />
     <BookList
       label="Gave up on"
-      listed={edit @card.gave_up}
+      listed={edit @draft.card.gave_up}
       typed={edit @typed_gave_up}
-      on.new_title={@adding = NewTitle { title: value, is_loved: false }}
+      on.new_title={@draft.adding = NewTitle { book: new_book(value), is_loved: false }}
     />
     if @has_tried and @problem is some(problem) {
       <p class="danger" role="alert">{problem}</p>
     }
     <footer>children() <button class="primary">"File the card"</button></footer>
   </form>
-  if @adding is some(new) {
+  if @draft.adding is some(new) {
     <BookDialog
-      key={new.title}
-      book={new_book(new.title)}
-      on.saved={if new.is_loved { @card.loved.push(value) } else { @card.gave_up.push(value) }}
-      on.close={@adding = none}
+      draft={edit new.book}
+      on.saved={
+        if new.is_loved { @draft.card.loved.push(value) } else { @draft.card.gave_up.push(value) }
+      }
+      on.close={@draft.adding = none}
     />
   }
 }

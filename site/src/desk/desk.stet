@@ -1,11 +1,14 @@
 // The bookseller's side of the page.
 import icons { Icon }
+import router
 import widgets/tabs
 import ../display
+import ../rules/books { Book }
 import ../store
 import ./back_room { BackRoom }
+import ./book_form { BookDialog }
 import ./card_box { CardBox }
-import ./card_form { NewCard }
+import ./card_form { CardDraft, Correction, NewCard }
 import ./founding { SampleNotice }
 import ./lock { Guarded }
 import ./stock { Stock }
@@ -16,11 +19,33 @@ table Drawer | label: Str {
   back_room  | "Back room"
 }
 
+// All that's being written. It's kept here, so that it's still there after the desk has locked.
+data Drafts {
+  new_card: CardDraft = CardDraft {},
+  correction: CardDraft? = none,
+  book: Book? = none,
+}
+
+var drafts = Drafts {}
+
+// Their ids would mean other things in the next shop, and the sample's desk is open to anyone.
+task discard_with_the_shop {
+  restart on store.edition
+
+  @drafts = Drafts {}
+}
+
+task guard_unsaved_work {
+  run while @drafts != Drafts {} or not store.is_saved
+
+  await router.ask_before_leaving("The bookseller has unsaved work. Leave anyway?")
+}
+
 // The key keeps a dialog about one shop from staying open in the next.
 pub view Desk() { <Guarded><OpenDesk key={store.edition}/></Guarded> }
 
 view OpenDesk() {
-  var drawer = Drawer.cards
+  var drawer = if @drafts.book is none { Drawer.cards } else { Drawer.books }
 
   <section class="stack desk">
     <header class="row">
@@ -49,11 +74,20 @@ view OpenDesk() {
     </tabs.Tabs>
     <tabs.Panel id="drawers">
       match @drawer {
-        :cards => <div class="filing"><NewCard/><CardBox/></div>
-        :books => <Stock/>
+        :cards => <div class="filing">
+          <NewCard draft={edit @drafts.new_card}/>
+          <CardBox on.correct={@drafts.correction = CardDraft { card: value }}/>
+        </div>
+        :books => <Stock on.open={@drafts.book = value}/>
         :back_room => <BackRoom/>
       }
     </tabs.Panel>
+    if @drafts.correction is some(draft) {
+      <Correction key={draft.card.id} draft={edit draft} on.close={@drafts.correction = none}/>
+    }
+    if @drafts.book is some(draft) {
+      <BookDialog key={draft.id} draft={edit draft} on.close={@drafts.book = none}/>
+    }
   </section>
 }
 

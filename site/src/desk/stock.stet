@@ -5,7 +5,7 @@ import ../display
 import ../rules/books { Book, BookId }
 import ../rules/regulars { gather }
 import ../store
-import ./book_form { BookDialog, new_book }
+import ./book_form { new_book }
 import ./row_buttons { RowButtons }
 
 pub data BookRow {
@@ -20,8 +20,7 @@ pub data BookRow {
 
 pub BookRow is fields.Fields
 
-pub view Stock() {
-  var open: Book? = none
+pub view Stock(on.open: Book) {
   live rows = book_rows()
   live columns = [
     column("title", "Book"),
@@ -36,14 +35,14 @@ pub view Stock() {
 
   <DataTable table={@table} label="Books" empty="There are no books yet.">
     view buttons() {
-      <button class="primary" on.click={@open = new_book("")}>"Add a book"</button>
+      <button class="primary" on.click={on.open(new_book(""))}>"Add a book"</button>
     }
     view cell(row, field) {
       if field == "actions" {
         <RowButtons
           name={row.title}
           can_remove={row.loved + row.gave_up == 0}
-          on.correct={@open = store.shop.book(BookId(row.id))}
+          on.correct={on.open(store.shop.book(BookId(row.id)) else return)}
           on.remove={store.remove_book(BookId(row.id))}
         />
       } else {
@@ -51,9 +50,6 @@ pub view Stock() {
       }
     }
   </DataTable>
-  if @open is some(book) {
-    <BookDialog key={book.id} book={book} on.close={@open = none}/>
-  }
 }
 
 fn book_rows() -> List<BookRow> {
