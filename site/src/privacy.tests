@@ -4,6 +4,7 @@ import random { Rng }
 import test_tabs { BrowserTab, css, open_tab, role, wait }
 import ./desk/clerk { enter_card, unlock }
 import ./rules/books { Book, BookId }
+import ./rules/fixtures { club, shop_of }
 import ./rules/regulars { Card }
 import ./rules/shops { Shop }
 import ./shopper { any_shop, book_count, do_something, linked_to }
@@ -152,4 +153,11 @@ test "a half-written card in another tab isn't left on the sample's open desk" {
   for label in ["Back room", "Erase the shop", "Replace"] { first.click(label) }
 
   expect second.is_visible("Start your own shop") and not tells(second, ["Gus 1"])
+}
+
+test "a customer can't tell that every regular loves the same two books" {
+  tab = open_shop(shop_of("Shop", ["Emma", "Dune"], club("Ann", 25, [1, 2])))
+  expect not tab.screen().contains("25")
+  tab.click("Start from Emma")
+  expect tab.texts(css(".readers")) == ["25 readers loved both"]
 }
