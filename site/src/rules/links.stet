@@ -23,7 +23,7 @@ pub type Links {
   by_book: Map<BookId, Map<BookId, Link>>,
   bestsellers: Set<BookId>,
   defeated: Map<BookId, Int>,
-  pub readonly regulars: Int,
+  regulars: Int,  // It's private, since a link with this many readers would tell on every one.
 }
   claim every _, count in @defeated { count >= several }
 
