@@ -2,19 +2,18 @@
 import ../display
 import ../parts/cover { Cover }
 import ../rules/browsing
-import ../rules/links { crowd, several }
+import ../rules/links { several }
 import ./customer
 import ./map { ShopMap }
 import ./picker { BookPicker }
 
 pub view Welcome() {
   live starters = browsing.starters(customer.wanted, display.web, 8)
-  live headcount = if display.web.regulars >= crowd { "{display.web.regulars}" } else { "The" }
 
   <section class="welcome">
     <h1 id="heading" tabindex="-1">"Start with a book " <em>"you love"</em></h1>
     <p class="lede">
-      "{@headcount} regulars at {display.shop_name} have told us what they loved. "
+      "The regulars at {display.shop_name} have told us what they loved. "
       "Wherever {several} or more of them agree, one book leads to another."
     </p>
     <div class="finder">

@@ -5,13 +5,13 @@ with test_tabs
 
 test "a first visit opens on the sample shop, with a shelf to start from" {
   tab = open_tab("/")
-  expect tab.has_text(css(".lede"), "315 regulars at Heron Lane Books")
+  expect tab.has_text(css(".lede"), "The regulars at Heron Lane Books")
   expect tab.count(css(".bookshelf button")) == 8
 }
 
-test "the welcome counts readers and not cards, and a search starts a trail" {
+test "the welcome names the shop, and a search starts a trail" {
   tab = open_shop(small_books())
-  expect tab.texts(css(".lede"))[0].starts_with("30 regulars at Small Books")
+  expect tab.texts(css(".lede"))[0].starts_with("The regulars at Small Books")
   pick(tab, "A book you love", "reb")
   expect tab.texts(css("h1")) == ["Rebecca"]
 }

@@ -4,6 +4,7 @@ import router
 import widgets/tabs
 import ../display
 import ../rules/books { Book }
+import ../rules/regulars { gather }
 import ../store
 import ./back_room { BackRoom }
 import ./book_form { BookDialog }
@@ -94,7 +95,7 @@ view OpenDesk() {
 view Totals() {
   <dl class="stats">
     <div><dt>"Cards"</dt><dd>"{store.shop.cards.size}"</dd></div>
-    <div><dt>"Different readers"</dt><dd>"{display.web.regulars}"</dd></div>
+    <div><dt>"Different readers"</dt><dd>"{gather(store.shop.cards).size}"</dd></div>
     <div><dt>"Books linked"</dt><dd>"{display.catalog.size} of {store.shop.books.size}"</dd></div>
     <div><dt>"Links"</dt><dd>"{display.link_count}"</dd></div>
   </dl>

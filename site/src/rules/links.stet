@@ -7,8 +7,8 @@ import ./strength { Overlap, Strength, strength_of }
 // How many different readers it takes to link two books.
 pub const several = 3
 
-// With fewer regulars than this, their number or a bestseller would say too much about each one.
-pub const crowd = 20
+// With fewer regulars than this, a bestseller would say too much about each one.
+const crowd = 20
 
 // What's known about going from one book to another.
 pub type Link {

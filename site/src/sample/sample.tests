@@ -3,7 +3,7 @@ import ../rules/paths { find_paths }
 
 test "the sample has nine duplicate cards and two bestsellers" {
   links = Links(shop.cards)
-  expect links.regulars == shop.cards.size - 9
+  expect regulars.gather(shop.cards).size == shop.cards.size - 9
   expect stock.filter(book => links.is_bestseller(book.id)).map(book => book.title)
     == ["The Midnight Library", "Lessons in Chemistry"]
 }
