@@ -161,3 +161,14 @@ test "a customer can't tell that every regular loves the same two books" {
   tab.click("Start from Emma")
   expect tab.texts(css(".readers")) == ["25 readers loved both"]
 }
+
+test "the shelf doesn't spell out the first card that was entered" {
+  // Each title was added as a card first listed it, and Ann's card was the first.
+  cards = club("Ann", 1, [1, 2, 3])
+    + club("Bo", 3, [1, 4])
+    + club("Cy", 3, [2, 5])
+    + club("Di", 3, [3, 6])
+  titles: List<Text> = ["Ulysses", "Dune", "Rebecca", "Emma", "Kim", "Circe"]
+  tab = open_shop(shop_of("Shop", titles, cards))
+  expect tab.texts(css(".bookshelf .title")) == titles.sorted()
+}
