@@ -24,7 +24,8 @@ fn tells(tab: BrowserTab, secrets: [Text]) -> Bool {
 fn is_unlinked(shop: Shop, book: Book) -> Bool { linked_to(shop, Int(book.id)).is_empty() }
 
 // A shop that differs in all that customers aren't to know: who the readers are, the order and the
-// number of their cards, what the unlinked books are, and who loves one of those.
+// number of their cards, the order in which those brought the books in, what the unlinked books
+// are, and who loves one of those.
 fn disguised(shop: Shop) -> Shop {
   var cards = shop.cards.reversed() + shop.cards
   for i, edit card in cards {
@@ -38,7 +39,19 @@ fn disguised(shop: Shop) -> Shop {
     if is_unlinked(shop, it) { Book { ..it, title: "Other {it.title}", shelf: :crime } } else { it }
   })
 
-  Shop(shop.name, stock, cards, code: shop.code)
+  for edit card in cards {
+    card.loved = card.loved.map(renumbered)
+    card.gave_up = card.gave_up.map(renumbered)
+  }
+
+  reordered = stock.reversed().map(it => Book { ..it, id: renumbered(it.id) })
+  Shop(shop.name, reordered, cards, code: shop.code)
+}
+
+fn renumbered(id: BookId) -> BookId { BookId(book_count + 1 - Int(id)) }
+
+fn bindings(tab: BrowserTab) -> List<List<Text>> {
+  List.filled_by(4, binding => tab.texts(css(".binding-{binding} .title")))
 }
 
 test "whatever a customer does, the screen tells no secret and doesn't depend on one" {
@@ -53,7 +66,7 @@ test "whatever a customer does, the screen tells no secret and doesn't depend on
     always(() => not tells(tab, secrets), () => _ = do_something(tab, edit rng))
     seen = tab.screen()  // The tabs share a clock, so a tooltip could open during the other's turn.
     _ = do_something(other_tab, edit other_rng)
-    expect other_tab.screen() == seen
+    expect other_tab.screen() == seen and bindings(other_tab) == bindings(tab)
   }
 
   unlock(tab)
