@@ -7,7 +7,7 @@ import ./store
 
 pub live shop_name = store.shop.name
 pub live is_sample = store.shop.code is none
-pub live web = Links(store.shop.cards)
+pub live web = Links(store.shop.cards, store.shop.books)
 pub live catalog = browsing.on_display(store.shop.books, @web)
 pub live link_count = @catalog.sum(it => @web.neighbors(it.id).size) / 2
 pub live chart = Chart(@catalog.map(it => it.id), @web)

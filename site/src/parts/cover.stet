@@ -5,8 +5,8 @@ import ../rules/books { Book }
 import ./drawings { drawing_of }
 
 pub view Cover(book: Book) {
-  // The id varies the binding, so that books from one shelf look related but not alike.
-  live binding = Int(book.id).floor_mod(4)
+  // The title varies the binding, so that books from one shelf look related but not alike.
+  live binding = book.title.size % 4
 
   <span class="cover cloth-{book.shelf.name} binding-{@binding}" aria-hidden="true">
     <span class="boards">

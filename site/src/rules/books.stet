@@ -25,3 +25,9 @@ pub data Book is Json {
   emblem: Emblem = :book,
   note: Text = "",
 }
+
+// A shop's books are entered as its cards list them, so their own order, or that of their ids,
+// would spell out those lists. This is the one that customers get.
+pub fn in_title_order(stock: [Book]) -> List<Book> {
+  stock.sorted_by(book => (book.title[..], book.author[..]))
+}

@@ -1,6 +1,6 @@
 // Finding a book to begin with.
 import text_search
-import ./books { Book, Shelf }
+import ./books { Book, Shelf, in_title_order }
 import ./links { Links }
 import ./names { name_key }
 
@@ -10,7 +10,7 @@ pub fn on_display(catalog: [Book], links: Links) -> List<Book> {
   claim every book in result { links.is_linked(book.id) }
   claim every book in catalog { result.has(book) or not links.is_linked(book.id) }
 
-  catalog.filter(book => links.is_linked(book.id))
+  in_title_order(catalog.filter(book => links.is_linked(book.id)))
 }
 
 // Returns the books whose title or author has each word that was typed. Titles that begin with

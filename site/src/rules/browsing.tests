@@ -18,7 +18,7 @@ test "a search ignores accents and punctuation, and prefers the start of a title
 
 test "a book that only one or two readers listed isn't on display" {
   links = Links(club("a", 3, [1, 2]) + club("b", 2, [1, 3]))
-  expect titles(on_display(few, links)) == ["Jane Eyre", "Emma"]
+  expect titles(on_display(few, links)) == ["Emma", "Jane Eyre"]
 }
 
 test "each shelf's best-linked book is a starter before any shelf has two" {

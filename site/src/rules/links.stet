@@ -1,6 +1,6 @@
 // Works out which books are linked. A Links is all that the customer's side of the page is told
 // of the cards, so it holds only counts, and none of those is about fewer than several readers.
-import ./books { BookId }
+import ./books { Book, BookId, in_title_order }
 import ./regulars { Card, Taste, gather }
 import ./strength { Overlap, Strength, strength_of }
 
@@ -21,6 +21,7 @@ pub type Link {
 
 pub type Links {
   by_book: Map<BookId, Map<BookId, Link>>,
+  places: Map<BookId, Int>,  // In the order of titles.
   bestsellers: Set<BookId>,
   defeated: Map<BookId, Int>,
   regulars: Int,  // It's private, since a link with this many readers would tell on every one.
@@ -29,11 +30,11 @@ pub type Links {
 
 pub fn Links.between(self, from: BookId, to: BookId) -> Link? { (try @by_book.get(from)).get(to) }
 
-// The books that are one step from this one. They're sorted, so as not to echo a card's order.
+// The books that are one step from this one, in the order of titles, which settles every tie.
 pub fn Links.neighbors(self, from: BookId) -> List<BookId> {
   claim every to: BookId { result.has(to) == (@between(from, to) is not none) }
 
-  (@by_book.get(from) else return []).keys().sorted()
+  (@by_book.get(from) else return []).keys().sorted_by(it => (@places.get(it) else 0, Int(it)))
 }
 
 pub fn Links.is_linked(self, book: BookId) -> Bool {
@@ -93,7 +94,8 @@ pub spec fn is_right(link: Link?, tastes: [Taste], from: BookId, to: BookId) -> 
   }
 }
 
-pub fn Links.new(cards: [Card]) -> Links {
+// The stock only puts books in order. Without it, they go by their ids.
+pub fn Links.new(cards: [Card], stock: [Book] = []) -> Links {
   claim every from: BookId {
     every to: BookId {
       is_right(result.between(from, to), gather(cards).values(), from, to)
@@ -133,7 +135,10 @@ pub fn Links.new(cards: [Card]) -> Links {
   }
 
   bestsellers = find_bestsellers(fans, tastes.size)
-  Links { by_book, bestsellers, defeated: count_defeated(tastes), regulars: tastes.size }
+  var places = Map<BookId, Int>()
+  for place, book in in_title_order(stock) { places[book.id] = place }
+
+  Links { by_book, places, bestsellers, defeated: count_defeated(tastes), regulars: tastes.size }
 }
 
 // The harm to rule out is a figure so small that it points at someone.
