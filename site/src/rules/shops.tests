@@ -40,3 +40,9 @@ test "only a book that's on no card can be removed" {
   expect shop.books.map(it => it.title) == ["Emma"]
   expect shop.tidied(fixtures.card("Bo", [1, 2], [2])) == fixtures.card("Bo", [1])
 }
+
+test "one author's books on C and C++ are two books" {
+  shop = Shop("Test", [fixtures.book(1, "C: The Complete Reference", "Herbert Schildt")], [])
+  other = fixtures.book(unsaved, "C++: The Complete Reference", "Herbert Schildt")
+  expect shop.book_problem(other) is none
+}
