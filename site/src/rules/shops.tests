@@ -46,3 +46,11 @@ test "one author's books on C and C++ are two books" {
   other = fixtures.book(unsaved, "C++: The Complete Reference", "Herbert Schildt")
   expect shop.book_problem(other) is none
 }
+
+test "a sign that's read aloud makes another title, and punctuation doesn't" {
+  signs = ["", "+", "++", "#", "$", "£", "€", "%", "=", "½"]
+  (sign, other_sign, mark) = (each(signs), each(signs), each("", ":", " -", "?", "’", "…"))
+  shop = Shop("Test", [fixtures.book(1, "C{sign} Primer")], [])
+  problem = shop.book_problem(fixtures.book(unsaved, "c{other_sign}{mark} primer"))
+  expect (problem == :repeated) == (sign == other_sign)
+}
