@@ -13,6 +13,16 @@ pub fn name_key(name: Str) -> Text {
   key
 }
 
+// The same for a title, where a sign that's read aloud counts too, as in C and C++.
+pub fn title_key(title: Str) -> Text {
+  var key = name_key(title)
+  for sign in title.chars {
+    if sign is '+' | '#' | '$' | '£' | '€' | '%' | '=' | '¼'..='¾' { key.push_char(sign) }
+  }
+
+  key
+}
+
 expect name_key("  Zoë  O'Neil-Díaz. ") == name_key("zoe oneil diaz")
 expect name_key("Zoe\u{308}") == name_key("Zoë")
 expect name_key("Ann B") != name_key("Ann C")

@@ -1,7 +1,7 @@
 // All that the bookseller has entered, and the changes that they can make to it.
 import json { Json }
 import ./books { Book, BookId }
-import ./names { name_key }
+import ./names { name_key, title_key }
 import ./regulars { Card }
 import ./soundness { is_sound, is_sound_list, is_stocked, passes_inspection, reuses_no_id }
 
@@ -176,7 +176,7 @@ pub fn Shop.book_problem(self, book: Book) -> BookProblem? {
 // A second entry would split a book's readers, so it takes a different author to make one.
 fn is_same_book(book: Book, other: Book) -> Bool {
   (author, other_author) = (name_key(book.author), name_key(other.author))
-  name_key(book.title) == name_key(other.title)
+  title_key(book.title) == title_key(other.title)
     and (author == other_author or author.is_empty() or other_author.is_empty())
 }
 
