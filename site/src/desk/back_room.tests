@@ -1,10 +1,11 @@
 import json
-import test_tabs { BrowserTab, css, open_tab }
+import test_tabs { BrowserTab, css, open_tab, role }
 import ../rules/backups
 import ../rules/fixtures { book }
 import ../rules/shops { unsaved }
 import ../small_shop { locked_books, open_shop, pick, small_books }
 import ./clerk { choose_file, enter_card, totals, unlock }
+import ./jobs
 
 with test_tabs
 
@@ -92,4 +93,17 @@ test "a card whose only book has just been removed is handed back" {
   enter_card(tab, "Ivy", [])
   expect totals(tab)[0] == "35" and not tab.is_visible("The card is filed.")
   expect tab.is_visible("List at least one book.") and tab.value("Reader's name") == "Ivy"
+}
+
+test "the back room says whose card would spoil a backup, until it's filed again" {
+  tab = open_tab("/")
+  tab.store(:local, "shop", json.encode(jobs.tiny_shop()).replace("[1,2]", "[1,9]"))
+  unlock(tab)
+  tab.click("Back room")
+  expect tab.count(css(".alert", showing: "Gus")) == 1
+  for target in [role(:tab, "Cards"), "Correct Gus's card"] { tab.click(target) }
+
+  jobs.finish(tab, :correction)
+  tab.click("Back room")
+  expect tab.count(css(".alert")) == 0
 }
