@@ -1,7 +1,7 @@
 import json
 import test_tabs { BrowserTab, css, open_tab, role }
 import ../rules/backups
-import ../rules/fixtures { book }
+import ../rules/fixtures { Damage, Loose, book, spoil }
 import ../rules/shops { unsaved }
 import ../small_shop { locked_books, open_shop, pick, small_books }
 import ./clerk { choose_file, enter_card, totals, unlock }
@@ -106,4 +106,16 @@ test "the back room says whose card would spoil a backup, until it's filed again
   jobs.finish(tab, :correction)
   tab.click("Back room")
   expect tab.count(css(".alert")) == 0
+}
+
+test "whatever is wrong with the saved shop, no bad backup is offered without a warning" {
+  set_time_limit(120s)
+  var shop = json.decode<Loose>(backups.write(small_books()))
+  spoil(edit shop, each(Damage.all))
+  tab = open_tab("/")
+  tab.store(:local, "shop", json.encode(shop))
+  for label in ["Bookseller", "Back room", "Download a backup"] { tab.click(label) }
+
+  is_refused = backups.restore(small_books(), tab.downloads()[0].text()) is none
+  expect is_refused == (tab.count(css(".alert", showing: "can't be restored")) == 1)
 }

@@ -1,6 +1,6 @@
 import ../sample/sample
 import ./books { Book, BookId }
-import ./fixtures { FewBooks }
+import ./fixtures { Damage, FewBooks, Loose, spoil }
 import ./regulars { Card }
 import ./shops { unsaved }
 
@@ -13,32 +13,10 @@ test "a backup brings back the books and the cards, and never holds or changes t
   expect restore(empty, text) == Shop("Mine", stock, cards, code: "4321")
 }
 
-// A shop's fields, with nothing to keep them sound.
-data Loose { name: Text, books: List<Book>, cards: List<Card>, last_id: Int }
-Loose is json.Json
-
-type Damage =
-  | lost_book
-  | same_book_id
-  | same_card_id
-  | unsigned
-  | listed_twice
-  | low_count
-  | high_count
-
 test "a damaged backup is refused" (damage: Damage) {
   var shop = json.decode<Loose>(write(sample.shop))
   expect restore(empty, json.encode(shop)) is not none
-  match damage {
-    :lost_book => _ = shop.books.remove(0)
-    :same_book_id => shop.books.push(shop.books[0])
-    :same_card_id => shop.cards.push(shop.cards[0])
-    :unsigned => shop.cards[0].reader = ""
-    :listed_twice => shop.cards[0].loved.push(shop.cards[0].loved[0])
-    :low_count => shop.last_id -= 1
-    :high_count => shop.last_id = Int.max_value()
-  }
-
+  spoil(edit shop, damage)
   expect restore(empty, json.encode(shop)) is none
 }
 

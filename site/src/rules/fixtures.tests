@@ -1,4 +1,5 @@
 // Short ways to write cards in the rules' tests, where a book is just a number.
+import json
 import random { Rng }
 import ./books { Book, BookId, Shelf }
 import ./regulars { Card }
@@ -53,4 +54,29 @@ pub fn book(id: Int, title: Str, author: Str = "", shelf: Shelf = :other) -> Boo
 pub fn shop_of(name: Str, titles: [Text], cards: [Card], code: Text? = none) -> Shop {
   stock = List.filled_by(titles.size, i => book(i + 1, titles[i]))
   Shop(name, stock, List.filled_by(cards.size, i => Card { ..cards[i], id: i + 1 }), code: code)
+}
+
+// A shop's fields, with nothing to keep them sound.
+pub data Loose { name: Text, books: List<Book>, cards: List<Card>, last_id: Int }
+pub Loose is json.Json
+
+pub type Damage =
+  | lost_book
+  | same_book_id
+  | same_card_id
+  | unsigned
+  | listed_twice
+  | low_count
+  | high_count
+
+pub fn spoil(edit shop: Loose, damage: Damage) {
+  match damage {
+    :lost_book => _ = shop.books.remove(0)
+    :same_book_id => shop.books.push(shop.books[0])
+    :same_card_id => shop.cards.push(shop.cards[0])
+    :unsigned => shop.cards[0].reader = ""
+    :listed_twice => shop.cards[0].loved.push(shop.cards[0].loved[0])
+    :low_count => shop.last_id -= 1
+    :high_count => shop.last_id = Int.max_value()
+  }
 }
