@@ -6,6 +6,7 @@ import widgets/toasts
 import ../display
 import ../rules/backups
 import ../rules/shops { Shop }
+import ../rules/soundness { flawed_cards, passes_inspection }
 import ../sample/sample
 import ../store
 import ./founding { ShopDialog, move_to }
@@ -32,6 +33,7 @@ pub view BackRoom() {
     }
   }
 
+  if not passes_inspection(store.shop) { <FlawWarning/> }
   <ul class="list">
     <li>
       <div>
@@ -73,6 +75,17 @@ pub view BackRoom() {
     </li>
   </ul>
   if @is_renaming { <ShopDialog on.close={@is_renaming = false}/> }
+}
+
+view FlawWarning() {
+  live readers = flawed_cards(store.shop).map(card => card.reader)
+
+  <p class="alert danger">
+    "This shop has a flaw, so a backup that's made now can't be restored."
+    if not @readers.is_empty() {
+      " Correct these readers' cards, and file them again: {@readers.join(", ")}."
+    }
+  </p>
 }
 
 fn confirm_move(shop: Shop) -> Bool {

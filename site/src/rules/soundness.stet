@@ -62,6 +62,11 @@ pub fn passes_inspection(shop: Shop) -> Bool {
     and shop.cards.all(card => inspect_card(card, known))
 }
 
+pub fn flawed_cards(shop: Shop) -> List<Card> {
+  known = Set.of(shop.books.map(book => book.id))
+  shop.cards.filter(card => not inspect_card(card, known))
+}
+
 fn inspect_books(stock: [Book], last_id: Int) -> Bool {
   claim result == are_sound_books(stock, last_id)
 
