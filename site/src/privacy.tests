@@ -142,10 +142,10 @@ test "a book that loses its links is gone from a visit, wherever it stood there"
   pick(tab, "To a book you mean to read", "ulysses")
   for book in locked_books().books[..5] {
     for screen in ["Wander", "Stepping stones"] {
-      tab.store(:local, "shop", json.encode(locked_books()))
+      tab.store(:unsent, "shop", json.encode(locked_books()))
       tab.click(screen)
       expect tells(tab, [book.title])
-      tab.store(:local, "shop", json.encode(with_no_fans_of(book)))
+      tab.store(:unsent, "shop", json.encode(with_no_fans_of(book)))
       expect not tells(tab, [book.title])
     }
   }

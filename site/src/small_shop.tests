@@ -33,12 +33,12 @@ pub fn locked_books() -> Shop { small_books(code: "4321") }
 
 pub fn open_shop(shop: Shop, browser: Str = "tab") -> BrowserTab {
   tab = open_tab("/", browser: browser)
-  tab.store(:local, "shop", json.encode(shop))
+  tab.store(:unsent, "shop", json.encode(shop))
   tab.reload()
   tab
 }
 
-pub fn saved_shop(tab: BrowserTab) -> Text { tab.stored(:local, "shop") else "" }
+pub fn saved_shop(tab: BrowserTab) -> Text { tab.stored(:unsent, "shop") else "" }
 
 // Types in a field that offers books, and takes the first.
 pub fn pick(tab: BrowserTab, field: Str, words: Str) {

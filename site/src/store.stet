@@ -1,11 +1,13 @@
 // The shop as this browser keeps it. package.stet keeps the customer's screens from using this.
+import page
 import storage
 import ./rules/books { Book, BookId }
 import ./rules/regulars { Card }
 import ./rules/shops { Shop }
 import ./sample/sample
 
-live saved = storage.slot("shop", sample.shop)
+var area = move_to_safe_area()
+live saved = storage.slot("shop", sample.shop, area: @area)
 
 pub live shop = @saved.value
 pub live edition = @shop.edition()
@@ -39,4 +41,13 @@ pub fn remove_book(id: BookId) { _ = change(it => it.remove_book(id)) }
 fn change<R: Owned>(make: pure fn(edit Shop) -> R) -> R? {
   known = copy @edition
   @saved.change(it => if it.edition() == known { some(make(edit it)) } else { none })
+}
+
+// Only :unsent outlasts a crash, and earlier versions kept the shop in :local. Returns where it is.
+fn move_to_safe_area() -> page.StorageArea {
+  if Storage.get(:unsent, "shop") is not none { return :unsent }
+  text = Storage.get(:local, "shop") else return :unsent
+  if not Storage.set(:unsent, "shop", text) { return :local }
+  _ = Storage.set(:local, "shop", none)
+  :unsent
 }

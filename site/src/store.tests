@@ -1,5 +1,7 @@
-import test_tabs
-import ./desk/clerk { enter_card, open_desk }
+import json
+import test_tabs { open_blank_tab }
+import ./desk/clerk { enter_card, open_desk, totals, unlock }
+import ./small_shop { locked_books }
 
 with test_tabs
 
@@ -8,4 +10,15 @@ test "a filed card is kept where a crash can't take it" {
   tab = open_desk()
   enter_card(tab, "Ivy", ["emma"])
   expect tab.stored(:unsent, "shop") is some(text) and text.contains("Ivy")
+}
+
+test "an earlier version's shop opens, and is moved as soon as there's room" {
+  tab = open_blank_tab()
+  tab.store(:local, "shop", json.encode(locked_books()).replace(`,"replacements":0`, ""))
+  for is_full in [true, false, false] {
+    tab.set_storage_full(is_full)
+    tab.visit("/")
+    unlock(tab)
+    expect totals(tab)[0] == "35" and (tab.stored(:local, "shop") is not none) == is_full
+  }
 }

@@ -62,7 +62,7 @@ test "erasing the shop asks first, and brings back the sample" {
 
 test "the desk says when the saved shop can't be read" {
   tab = open_tab("/")
-  tab.store(:local, "shop", "scribble")
+  tab.store(:unsent, "shop", "scribble")
   tab.click("Bookseller")
   expect tab.has_text(css(".alert"), "can't be read")
 }
@@ -75,7 +75,7 @@ fn open_stale_desk() -> BrowserTab {
   unlock(tab)
   pick(tab, "Loved", "typo")
   shop.remove_book(shop.books[shop.books.size - 1].id)
-  tab.store(:local, "shop", json.encode(shop), is_heard: false)
+  tab.store(:unsent, "shop", json.encode(shop), is_heard: false)
   tab
 }
 
@@ -97,7 +97,7 @@ test "a card whose only book has just been removed is handed back" {
 
 test "the back room says whose card would spoil a backup, until it's filed again" {
   tab = open_tab("/")
-  tab.store(:local, "shop", json.encode(jobs.tiny_shop()).replace("[1,2]", "[1,9]"))
+  tab.store(:unsent, "shop", json.encode(jobs.tiny_shop()).replace("[1,2]", "[1,9]"))
   unlock(tab)
   tab.click("Back room")
   expect tab.count(css(".alert", showing: "Gus")) == 1
@@ -113,7 +113,7 @@ test "whatever is wrong with the saved shop, no bad backup is offered without a 
   var shop = json.decode<Loose>(backups.write(small_books()))
   spoil(edit shop, each(Damage.all))
   tab = open_tab("/")
-  tab.store(:local, "shop", json.encode(shop))
+  tab.store(:unsent, "shop", json.encode(shop))
   for label in ["Bookseller", "Back room", "Download a backup"] { tab.click(label) }
 
   is_refused = backups.restore(small_books(), tab.downloads()[0].text()) is none

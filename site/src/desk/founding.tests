@@ -80,7 +80,7 @@ test "a restore doesn't turn the books on another tab's card into different ones
 test "a tab that still shows the sample can't erase a real shop" {
   tab = open_tab("/")
   tab.click("Bookseller")
-  tab.store(:local, "shop", json.encode(locked_books()), is_heard: false)
+  tab.store(:unsent, "shop", json.encode(locked_books()), is_heard: false)
   for label in ["Back room", "Erase the shop", "Replace"] { tab.click(label) }
 
   expect tab.is_visible("Unlock")
@@ -110,7 +110,7 @@ test "no job that was begun in one shop changes the next, whether or not its tab
   tab = open_shop(tiny_shop())
   unlock(tab)
   begin(tab, job)
-  tab.store(:local, "shop", saved_shop(other), is_heard: is_heard)
+  tab.store(:unsent, "shop", saved_shop(other), is_heard: is_heard)
   finish(tab, job)
   expect saved_shop(tab) == saved_shop(other) and totals(tab) == totals(other)
   expect tab.count(css("dialog, .chip")) == 0

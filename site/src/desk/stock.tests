@@ -42,7 +42,7 @@ test "a corrected book keeps its links" {
   tab.type("Title", "Persuasion")
   tab.click("anchor")
   tab.click("Save the book")
-  expect tab.stored(:local, "shop") is some(saved) and saved.contains(`"emblem":"anchor"`)
+  expect tab.stored(:unsent, "shop") is some(saved) and saved.contains(`"emblem":"anchor"`)
   tab.click("Wander")
   tab.click("Start from Persuasion")
   expect tab.texts(css(".next-book h3")) == ["Rebecca", "Dune", "Hype"]
