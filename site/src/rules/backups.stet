@@ -3,8 +3,11 @@ import json
 import ./shops { Shop }
 import ./soundness { is_sound, passes_inspection }
 
-// The desk's code is left out.
-pub fn write(shop: Shop) -> Text { json.encode(shop.without_code()) }
+pub fn write(shop: Shop) -> Text {
+  claim json.try_decode<Shop>(result) is some(backup) and backup.code is none
+
+  json.encode(shop.without_code())
+}
 
 // Returns `shop` with the backup's books and cards, or none if the backup is damaged.
 pub fn restore(shop: Shop, text: Str) -> Shop? {

@@ -77,6 +77,9 @@ pub fn paths_for(links: Links, visit: Visit) -> List<Path> {
 pub fn path_with(offered: [Path], stones: Int?) -> Path? {
   claim if result is some(path) { offered.has(path) } else { offered.is_empty() }
   claim if stones is none { result == offered.last() }
+  claim if offered.any(it => stones == it.steps.size - 1) {
+    result is some(path) and stones == path.steps.size - 1
+  }
 
   offered.first_where(it => stones == it.steps.size - 1) else offered.last()
 }

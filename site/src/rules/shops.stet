@@ -46,11 +46,15 @@ pub fn Shop.new(name: Str, books: [Book], cards: [Card], code: Text? = none) -> 
 pub fn Shop.founded(self, name: Str, code: Str, keeps_books: Bool) -> Shop {
   claim if is_sound(self) { is_sound(result) }
   claim reuses_no_id(self, result) and result.cards.is_empty() and result.code == code
+  claim if keeps_books { result.books == @books } else { result.books.is_empty() }
 
   Shop { ..self, name, books: if keeps_books { @books } else { [] }, cards: [], code }
 }
 
 pub fn Shop.rename(edit self, name: Str, code: Str) {
+  claim @name == name and @code == code
+  claim identical(self, Shop { ..old self, name: @name, code: @code })
+
   @name = name
   @code = code
 }
@@ -135,6 +139,13 @@ pub fn Shop.put_card(edit self, written: Card) -> Bool {
     any card in @cards { says_the_same(card, written, @books) }
   }
 
+  // A correction takes the old card's place, so what was struck out no longer counts.
+  claim if result and (old @cards).any(it => it.id == written.id) {
+    @cards.size == old @cards.size and any card in @cards {
+      card.id == written.id and says_the_same(card, written, @books)
+    }
+  }
+
   if @problem_filing(written) is not none { return false }
   card = @tidied(written)
   if @cards.find_where(it => it.id == card.id) is some(at) {
@@ -156,6 +167,7 @@ spec fn says_the_same(filed: Card, written: Card, stock: [Book]) -> Bool {
 
 pub fn Shop.remove_card(edit self, id: Int) {
   claim every card in old @cards { @cards.has(card) == (card.id != id) }
+  claim @books == old @books
 
   @cards.retain(card => card.id != id)
 }

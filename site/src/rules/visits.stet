@@ -38,6 +38,16 @@ pub fn Visit.make(edit self, move: Move) {
       == (move == :reject(book) or ((old @rejected).has(book) and move != :reconsider(book)))
   }
 
+  // Any book that isn't rejected can be chosen, and a step keeps the whole trail that led to it.
+  claim match move {
+    :start(book) => @rejected.has(book) or (@trail == [book] and @familiar == book)
+    :set_familiar(book) => @rejected.has(book) or @familiar == book
+    :set_daunting(book) => @rejected.has(book) or @daunting == book
+    :walk(from, to) if (old @trail).last() == from and not (old @trail).has(to) =>
+      @rejected.has(to) or @trail == old @trail + [to]
+    else => true
+  }
+
   match move {
     :start(book) | :set_familiar(book) | :set_daunting(book) if @rejected.has(book) => {}
     :start(book) => {
