@@ -1,6 +1,7 @@
-import test_tabs { css, open_tab }
-import ../small_shop { pick }
-import ./clerk { enter_card, open_desk, totals }
+import test_tabs { BrowserTab, css, open_tab }
+import ../rules/fixtures { card, shop_of }
+import ../small_shop { open_shop, pick }
+import ./clerk { enter_card, open_desk, totals, unlock }
 
 with test_tabs
 
@@ -65,4 +66,31 @@ test "a card that the browser can't save isn't called filed, and isn't lost" {
   tab.reload()
   tab.click("Bookseller")
   expect totals(tab)[0] == "37"
+}
+
+fn open_desk_with(readers: [Str]) -> BrowserTab {
+  cards = readers.map(it => card(it, [1, 2]))
+  tab = open_shop(shop_of("Shop", ["Dune", "Emma"], cards, code: "4321"))
+  unlock(tab)
+  tab
+}
+
+// The readers that the desk is asking about.
+fn asked(tab: BrowserTab) -> List<Text> { tab.texts(css(".like-names li")) }
+
+fn answer(tab: BrowserTab, label: Str) { tab.click(css(".like-names button", text: label)) }
+
+test "one regular who signs in three ways makes no link" {
+  tab = open_desk_with([])
+  enter_card(tab, "Jo Lee", ["dune", "emma"])
+  expect asked(tab) == []
+  for name in ["Lee, Jo", "J. Lee"] {
+    enter_card(tab, name, ["dune", "emma"])
+    expect asked(tab) == ["Jo Lee"]
+    answer(tab, "Jo Lee")
+    expect tab.value("Reader's name") == "" and tab.is_focused("Reader's name")
+  }
+
+  expect totals(tab) == ["3", "1", "0 of 2", "0"]
+  expect tab.count(css("tbody tr", showing: "Jo Lee")) == 3
 }
