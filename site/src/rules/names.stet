@@ -1,4 +1,4 @@
-// Decides when two things that were typed are the same name.
+// Decides when two things that were typed are the same name, and when they might be.
 import text_search
 import unicode
 
@@ -22,6 +22,42 @@ pub fn title_key(title: Str) -> Text {
 
   key
 }
+
+// Whether two names might be one person's. Their words have to pair off, in any order, each with
+// its equal or its initial.
+pub fn are_alike(name: Str, other: Str) -> Bool {
+  var unpaired = words_of(other)
+
+  // Whole words choose first, since an initial can make do with whatever they leave.
+  for word in words_of(name).sorted_by(it => is_initial(it)) {
+    at = unpaired.find(word)
+      else unpaired.find_where(it => stands_for(it, word) or stands_for(word, it))
+      else return false
+    _ = unpaired.remove(at)
+  }
+
+  unpaired.is_empty()
+}
+
+fn words_of(name: Str) -> List<Text> {
+  unicode
+    .split_where(name, it => it is ',' | '.' | '，' | '．')
+    .flat_map(part => unicode.words(part))
+    .map(word => word_key(word))
+    .filter(key => not key.is_empty())
+}
+
+// A lone letter stays one, even if its key has two, as Æ's has.
+fn word_key(word: Str) -> Text {
+  key = name_key(word)
+  is_lone =
+    unicode.grapheme_count(unicode.trim_where(word, it => not unicode.is_word_char(it))) == 1
+  if is_lone { unicode.first_graphemes(key, 1) } else { key }
+}
+
+fn is_initial(word: Str) -> Bool { word.char_count() == 1 and word.chars.all(unicode.is_letter) }
+
+fn stands_for(initial: Str, word: Str) -> Bool { is_initial(initial) and word.starts_with(initial) }
 
 expect name_key("  Zoë  O'Neil-Díaz. ") == name_key("zoe oneil diaz")
 expect name_key("Zoe\u{308}") == name_key("Zoë")

@@ -1,8 +1,8 @@
 // All that the bookseller has entered, and the changes that they can make to it.
 import json { Json }
 import ./books { Book, BookId }
-import ./names { name_key, title_key }
-import ./regulars { Card }
+import ./names { are_alike, name_key, title_key }
+import ./regulars { Card, has_signed }
 import ./soundness { is_sound, is_sound_list, is_stocked, passes_inspection, reuses_no_id }
 
 // No book or card has this id, so it marks one that hasn't been saved yet.
@@ -146,6 +146,9 @@ pub fn Shop.put_card(edit self, written: Card) -> Bool {
     }
   }
 
+  // Nobody comes to count twice by signing in another way.
+  claim if is_sound(old self) { adds_no_like_reader(old @cards, @cards) }
+
   if @problem_filing(written) is not none { return false }
   card = @tidied(written)
   if @cards.find_where(it => it.id == card.id) is some(at) {
@@ -156,6 +159,14 @@ pub fn Shop.put_card(edit self, written: Card) -> Bool {
   }
 
   true
+}
+
+spec fn adds_no_like_reader(was: [Card], now: [Card]) -> Bool {
+  every card in now {
+    has_signed(was, name_key(card.reader)) or every other in now {
+      other.id == card.id or not are_alike(card.reader, other.reader)
+    }
+  }
 }
 
 spec fn says_the_same(filed: Card, written: Card, stock: [Book]) -> Bool {
