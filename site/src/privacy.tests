@@ -74,7 +74,7 @@ test "whatever a customer does, the screen tells no secret and doesn't depend on
 }
 
 // What the bookseller was doing when they left the desk.
-type Chore = writing | picking | filing | looking_up | renaming | correcting | removing
+type Chore = writing | picking | filing | looking_up | renaming | correcting | removing | asking
 
 fn begin(tab: BrowserTab, chore: Chore) {
   match chore {
@@ -95,6 +95,7 @@ fn begin(tab: BrowserTab, chore: Chore) {
     }
     :correcting => if not tab.is_visible("Correct a card") { tab.click("Correct Gus 1's card") }
     :removing => tab.click("Remove Gus 1's card")
+    :asking => enter_card(tab, "1, Gus", if tab.count(css(".chip")) == 0 { ["secret"] } else { [] })
   }
 }
 
@@ -102,7 +103,7 @@ test "nothing follows the bookseller out of the desk, whatever they were doing" 
   set_time_limit(300s)
   chore = each(Chore.all)
   secrets = locked_books().cards.map(it => it.reader) + ["Secret"]
-  buttons: List<Text> = if chore is :correcting | :removing {
+  buttons: List<Text> = if chore is :correcting | :removing | :asking {
     []  // A dialog is in the way.
   } else {
     ["Lock the desk", "Wander", "Stepping stones", "New customer"]

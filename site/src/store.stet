@@ -28,7 +28,9 @@ pub fn replace_shop(seen: Shop, next: Shop) -> Bool {
 
 pub fn rename(name: Str, code: Str) -> Bool { change(it => it.rename(name, code)) is not none }
 
-pub fn put_card(card: Card) -> Bool { change(it => it.put_card(card)) else false }
+pub fn put_card(card: Card, ruled_out: [Text]) -> Bool {
+  change(it => it.put_card(card, ruled_out: ruled_out)) else false
+}
 
 pub fn remove_card(id: Int) { _ = change(it => it.remove_card(id)) }
 

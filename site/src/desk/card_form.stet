@@ -8,6 +8,7 @@ import ../rules/shops { unsaved }
 import ../store
 import ./book_form { BookDialog, new_book }
 import ./book_list { BookList }
+import ./like_names { LikeNames }
 
 // A book on the card that the shop doesn't have yet.
 pub data NewTitle { book: Book, is_loved: Bool }
@@ -44,6 +45,7 @@ view CardForm(heading: Str, edit draft: CardDraft, takes_focus: Bool, on.filed, 
   var has_tried = false
   var typed_loved = ""
   var typed_gave_up = ""
+  var asking_about = List<Text>()
   live tidy = Card { ..@draft.card, reader: @draft.card.reader.trim() }
   live problem = unpicked(@typed_loved)
     else unpicked(@typed_gave_up)
@@ -53,7 +55,14 @@ view CardForm(heading: Str, edit draft: CardDraft, takes_focus: Bool, on.filed, 
   fn submit() {
     @has_tried = true
     if @problem is not none { return }
-    if file_card(copy @tidy) { on.filed() }
+    file_as(copy @tidy.reader, [])
+  }
+
+  // An answer can lead to another question, if another tab has changed the box meanwhile.
+  fn file_as(reader: Str, ruled_out: [Text]) {
+    @asking_about = []
+    if file_card(Card { ..@tidy, reader }, ruled_out) { return on.filed() }
+    if @problem is none { @asking_about = store.shop.readers_like(@tidy) }
   }
 
   <form class="index-card" aria-label={heading} on.submit={submit()}>
@@ -65,7 +74,7 @@ view CardForm(heading: Str, edit draft: CardDraft, takes_focus: Bool, on.filed, 
     if @others.first() is some(other) {
       <p class="repeat" role="status">
         "{other.reader} already has {@others.size.with_noun("card", "cards")}. "
-        "They'll still count as one reader. If this is someone else, add an initial."
+        "They'll still count as one reader. If this is someone else, add a surname or a number."
       </p>
     }
     <BookList
@@ -85,6 +94,15 @@ view CardForm(heading: Str, edit draft: CardDraft, takes_focus: Bool, on.filed, 
     }
     <footer>children() <button class="primary">"File the card"</button></footer>
   </form>
+  if not @asking_about.is_empty() {
+    <LikeNames
+      written={@tidy.reader}
+      readers={@asking_about}
+      on.choose={file_as(value, [])}
+      on.someone_else={file_as(copy @tidy.reader, copy @asking_about)}
+      on.cancel={@asking_about = []}
+    />
+  }
   if @draft.adding is some(new) {
     <BookDialog
       draft={edit new.book}
@@ -102,9 +120,9 @@ fn unpicked(typed: Str) -> Text? {
 
 // Returns false if the shop refuses it. A toast can outlast the desk, so it never names the reader
 // or their books.
-fn file_card(card: Card) -> Bool {
+fn file_card(card: Card, ruled_out: [Text]) -> Bool {
   before = copy display.link_count
-  if not store.put_card(card) { return false }
+  if not store.put_card(card, ruled_out) { return false }
   if not store.is_saved { return true }
   gained = display.link_count - before
   news = if gained > 0 { " It made {gained.with_noun("new link", "new links")}." } else { "" }

@@ -1,6 +1,8 @@
-import test_tabs { BrowserTab, css, open_tab }
+import json
+import test_tabs { BrowserTab, css, open_tab, wait }
 import ../rules/fixtures { card, shop_of }
-import ../small_shop { open_shop, pick }
+import ../rules/shops { Shop }
+import ../small_shop { open_shop, pick, saved_shop }
 import ./clerk { enter_card, open_desk, totals, unlock }
 
 with test_tabs
@@ -68,9 +70,12 @@ test "a card that the browser can't save isn't called filed, and isn't lost" {
   expect totals(tab)[0] == "37"
 }
 
+fn shop_with(readers: [Str]) -> Shop {
+  shop_of("Shop", ["Dune", "Emma"], readers.map(it => card(it, [1, 2])), code: "4321")
+}
+
 fn open_desk_with(readers: [Str]) -> BrowserTab {
-  cards = readers.map(it => card(it, [1, 2]))
-  tab = open_shop(shop_of("Shop", ["Dune", "Emma"], cards, code: "4321"))
+  tab = open_shop(shop_with(readers))
   unlock(tab)
   tab
 }
@@ -93,4 +98,104 @@ test "one regular who signs in three ways makes no link" {
 
   expect totals(tab) == ["3", "1", "0 of 2", "0"]
   expect tab.count(css("tbody tr", showing: "Jo Lee")) == 3
+}
+
+test "the bookseller can cancel, or say that it's someone else, who isn't asked about again" {
+  tab = open_desk_with(["Jo Lee", "Jim Lee"])
+  enter_card(tab, "J.Lee", ["dune", "emma"])
+  expect asked(tab) == ["Jo Lee", "Jim Lee"]
+  answer(tab, "Cancel")
+  expect totals(tab)[0] == "2" and tab.value("Reader's name") == "J.Lee"
+  expect tab.texts(css(".chip")) == ["Dune ×", "Emma ×"]
+
+  tab.click("File the card")
+  answer(tab, "Someone else")
+  expect totals(tab)[..2] == ["3", "3"] and tab.count(css("tbody tr", showing: "J.Lee")) == 1
+  expect readers_of_the_link(tab) == ["3 readers loved both"]
+
+  unlock(tab)
+  enter_card(tab, "j lee", ["dune", "emma"])
+  expect asked(tab) == [] and totals(tab)[..2] == ["4", "3"]
+  expect readers_of_the_link(tab) == ["3 readers loved both"]
+}
+
+fn readers_of_the_link(tab: BrowserTab) -> List<Text> {
+  for label in ["New customer", "Start from Dune"] { tab.click(label) }
+
+  tab.texts(css(".readers"))
+}
+
+test "the desk asks about like names, and no others" {
+  (name, like): (Text, List<Text>) = each(
+    ("LEE JO", ["Jo Lee"]),
+    ("Jo L.", ["Jo Lee"]),
+    ("ONeil, Zoe", ["Zoë O'Neil"]),
+    ("Jo", []),
+    ("Joe Lee", []),
+    ("Jo A. Lee", []),
+    ("Member 1", []),
+  )
+
+  tab = open_desk_with(["Jo Lee", "Member 12", "Zoë O'Neil"])
+  enter_card(tab, name, ["dune"])
+  expect asked(tab) == like and totals(tab)[0] == if like.is_empty() { "4" } else { "3" }
+}
+
+fn correct_name(tab: BrowserTab, was: Str, name: Str) {
+  tab.click("Correct {was}'s card")
+  tab.type(css("dialog label input"), name)
+  tab.click(css("dialog button", text: "File the card"))
+}
+
+test "a correction is asked about too, and the lock leaves its question unanswered" {
+  tab = open_desk_with(["Jo Lee", "Bo Chan"])
+  correct_name(tab, "Jo Lee", "Lee, Jo")
+  expect tab.count(css("dialog")) == 0
+  correct_name(tab, "Bo Chan", "J. Lee")
+  expect asked(tab) == ["Lee, Jo"]
+
+  before = saved_shop(tab)
+  wait(181s)
+  expect not tab.screen().contains("Lee") and not tab.screen().contains("Chan")
+  unlock(tab)
+  expect saved_shop(tab) == before and before.contains("Bo Chan") and asked(tab) == []
+
+  tab.click(css("dialog button", text: "File the card"))
+  answer(tab, "Lee, Jo")
+  expect totals(tab)[..2] == ["2", "1"] and tab.count(css("dialog")) == 0
+}
+
+test "keys that close the question file nothing, and leave the correction open" {
+  tab = open_desk_with(["Jo Lee", "Bo Chan"])
+  correct_name(tab, "Bo Chan", "J. Lee")
+  tab.press(each("enter", "escape"))
+  expect asked(tab) == [] and tab.value(css("dialog label input")) == "J. Lee"
+  expect saved_shop(tab).contains("Bo Chan")
+}
+
+test "an answer doesn't cover a reader that another tab has filed meanwhile" {
+  tab = open_desk_with(["Jo Lee"])
+  enter_card(tab, "J. Lee", ["dune"])
+  tab.store(
+    :unsent,
+    "shop",
+    json.encode(shop_with(["Jo Lee", "Jim Lee"])),
+    is_heard: each(true, false),
+  )
+  answer(tab, "Someone else")
+  expect asked(tab) == ["Jo Lee", "Jim Lee"] and totals(tab)[0] == "2"
+}
+
+test "choosing a name that another tab has since corrected doesn't bring it back" {
+  tab = open_desk_with(["Jo Lee"])
+  enter_card(tab, "J. Lee", ["dune"])
+  tab.store(:unsent, "shop", json.encode(shop_with(["Lee, Jo"])), is_heard: each(true, false))
+  answer(tab, "Jo Lee")
+  expect asked(tab) == ["Lee, Jo"] and totals(tab)[0] == "1"
+}
+
+test "for a name that's in the box, the desk advises something that makes another" {
+  tab = open_desk_with(["Dana"])
+  tab.type("Reader's name", "Dan A.")
+  expect tab.has_text(css(".repeat"), "If this is someone else, add a surname or a number.")
 }

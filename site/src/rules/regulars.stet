@@ -44,3 +44,28 @@ pub fn gather(cards: [Card]) -> Map<Text, Taste> {
 
   regulars
 }
+
+pub spec fn has_reader(names: [Text], card: Card) -> Bool {
+  any name in names { name_key(name) == name_key(card.reader) }
+}
+
+// Returns each reader's name, as it is on the first of their cards.
+pub fn readers_of(cards: [Card]) -> List<Text> {
+  claim every card in cards { has_reader(result, card) }
+  claim every later, name in result {
+    (any card in cards { card.reader == name })
+      and every earlier in 0..later { name_key(result[earlier]) != name_key(name) }
+  }
+
+  var names = Map<Text, Text>()
+  for at, card in cards {
+    invariant every seen in cards[..at] { names.has(name_key(seen.reader)) }
+    invariant every key, name in names {
+      name_key(name) == key and any it in cards { it.reader == name }
+    }
+
+    _ = names.get_or_insert(name_key(card.reader), card.reader)
+  }
+
+  names.values()
+}

@@ -2,7 +2,7 @@
 import json { Json }
 import ./books { Book, BookId }
 import ./names { are_alike, name_key, title_key }
-import ./regulars { Card, has_signed }
+import ./regulars { Card, has_reader, has_signed, readers_of }
 import ./soundness { is_sound, is_sound_list, is_stocked, passes_inspection, reuses_no_id }
 
 // No book or card has this id, so it marks one that hasn't been saved yet.
@@ -108,6 +108,30 @@ pub fn Shop.other_cards_by(self, card: Card) -> List<Card> {
   @cards.filter(other => other.id != card.id and name_key(other.reader) == reader)
 }
 
+// Returns the readers who might have written a card that would otherwise bring in a new one.
+pub fn Shop.readers_like(self, card: Card) -> List<Text> {
+  spec is_new = not has_signed(@cards, name_key(card.reader))
+  claim every name in result {
+    is_new and any other in @cards { other.reader == name and is_like(card, other) }
+  }
+
+  claim every other in @cards {
+    if is_new and is_like(card, other) { has_reader(result, other) }
+  }
+
+  claim every later, name in result {
+    every earlier in 0..later { name_key(result[earlier]) != name_key(name) }
+  }
+
+  reader = name_key(card.reader)
+  if @cards.any(it => name_key(it.reader) == reader) { return [] }
+  readers_of(@cards.filter(other => is_like(card, other)))
+}
+
+fn is_like(card: Card, other: Card) -> Bool {
+  other.id != card.id and are_alike(card.reader, other.reader)
+}
+
 // A book can be removed while a card that lists it is being written.
 fn Shop.tidied(self, card: Card) -> Card {
   Card { ..card, loved: @stocked(card.loved), gave_up: @stocked(card.gave_up) }
@@ -128,10 +152,13 @@ fn Shop.stocked(self, listed: [BookId]) -> List<BookId> {
   kept
 }
 
-// Replaces the card that has the same id, or else adds this one. Returns false if it has a problem.
-// The form looks for those too, but its tab may have missed another's change.
-pub fn Shop.put_card(edit self, written: Card) -> Bool {
-  claim result == (old @problem_filing(written) is none)
+// Replaces the card that has the same id, or else adds this one. Returns false if it has a problem,
+// which the form looks for too, but its tab may have missed another's change. It also does if the
+// card might be another reader's, unless the bookseller has `ruled_out` each such reader.
+pub fn Shop.put_card(edit self, written: Card, ruled_out: [Text] = []) -> Bool {
+  claim result
+    == (old @problem_filing(written) is none
+      and every name in old @readers_like(written) { ruled_out.has(name) })
   claim result or self == old self
   claim @books == old @books
   claim every other in old @cards { other.id == written.id or @cards.has(other) }
@@ -147,9 +174,10 @@ pub fn Shop.put_card(edit self, written: Card) -> Bool {
   }
 
   // Nobody comes to count twice by signing in another way.
-  claim if is_sound(old self) { adds_no_like_reader(old @cards, @cards) }
+  claim if is_sound(old self) { adds_no_like_reader(old @cards, @cards, ruled_out) }
 
   if @problem_filing(written) is not none { return false }
+  if not @readers_like(written).all(name => ruled_out.has(name)) { return false }
   card = @tidied(written)
   if @cards.find_where(it => it.id == card.id) is some(at) {
     @cards[at] = card
@@ -161,10 +189,12 @@ pub fn Shop.put_card(edit self, written: Card) -> Bool {
   true
 }
 
-spec fn adds_no_like_reader(was: [Card], now: [Card]) -> Bool {
+spec fn adds_no_like_reader(was: [Card], now: [Card], ruled_out: [Text]) -> Bool {
   every card in now {
     has_signed(was, name_key(card.reader)) or every other in now {
-      other.id == card.id or not are_alike(card.reader, other.reader)
+      other.id == card.id
+        or not are_alike(card.reader, other.reader)
+        or has_reader(ruled_out, other)
     }
   }
 }

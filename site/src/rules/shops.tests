@@ -54,3 +54,15 @@ test "a sign that's read aloud makes another title, and punctuation doesn't" {
   problem = shop.book_problem(fixtures.book(unsaved, "c{other_sign}{mark} primer"))
   expect (problem == :repeated) == (sign == other_sign)
 }
+
+test "a like reader is listed once, and only for a card that would bring in a new one" {
+  cards = ["JoLee", "Jo Lee", "jo lee", "J. Lee", "Bo Chan"].map(it => fixtures.card(it, [1]))
+  shop = fixtures.shop_of("Test", ["Emma"], cards)
+  expect shop.readers_like(fixtures.card("Lee, Jo", [1])) == ["Jo Lee", "J. Lee"]
+  expect shop.readers_like(fixtures.card("JO LEE", [1])) == []
+
+  // These are corrections: to the same reader, to one who has other cards, and to a new one.
+  expect shop.readers_like(Card { ..shop.cards[3], reader: "j lee" }) == []
+  expect shop.readers_like(Card { ..shop.cards[4], reader: "j lee" }) == []
+  expect shop.readers_like(Card { ..shop.cards[3], reader: "Lee, J." }) == ["Jo Lee"]
+}
