@@ -1,4 +1,4 @@
-import test_tabs { BrowserTab, open_tab, wait }
+import test_tabs { BrowserTab, open_tab, role, wait }
 import ../small_shop { locked_books, open_shop }
 import ./clerk { unlock }
 
@@ -57,4 +57,38 @@ test "the desk stays open for someone who works in a dialog by keyboard" {
   expect shows_cards(tab)
   wait(11s)
   expect not shows_cards(tab)
+}
+
+const wait_notice = "Too many wrong codes. The desk takes no code for a minute, even the right one."
+
+fn guess(tab: BrowserTab, times: Int) {
+  for _ in 0..times { unlock(tab, "0000") }
+}
+
+test "four wrong codes cost nothing, and opening the desk clears the count" {
+  tab = open_shop(locked_books())
+  for _ in 0..2 {
+    guess(tab, 4)
+    unlock(tab)
+    expect shows_cards(tab)
+    tab.click("Lock the desk")
+  }
+}
+
+test "the fifth wrong code starts a minute's wait, and so does each one after it" {
+  tab = open_shop(locked_books())
+  guess(tab, 5)
+  tab.reload()
+  wait(30s)
+  unlock(tab)
+  expect not shows_cards(tab)
+  expect tab.texts(role(:alert)) == [wait_notice]
+  wait(31s)
+  guess(tab, 1)
+  wait(29s)
+  unlock(tab)
+  expect not shows_cards(tab)
+  wait(32s)
+  unlock(tab)
+  expect shows_cards(tab)
 }
