@@ -1,3 +1,4 @@
+import random
 import test_tabs { BrowserTab, open_tab, role, wait }
 import ../small_shop { locked_books, open_shop }
 import ./clerk { unlock }
@@ -91,4 +92,37 @@ test "the fifth wrong code starts a minute's wait, and so does each one after it
   wait(32s)
   unlock(tab)
   expect shows_cards(tab)
+}
+
+test "whatever is tried, in any tab, the desk opens just for the right code outside a wait" {
+  set_time_limit(300s)
+  var rng = random.new(each(0..4)), wrong_in_a_row = 0, left_to_wait = 0s
+  tabs = [open_shop(locked_books()), open_tab("/")]
+  for _ in 0..60 {
+    tab = tabs[rng.below(2)]
+    match rng.below(12) {
+      0 => tab.reload()
+      1 => tab.click("New customer")
+      2..=4 => {
+        wait(25s)
+        left_to_wait -= 25s
+      }
+      5 => {
+        unlock(tab)
+        expect shows_cards(tab) == (left_to_wait <= 0s)
+        if left_to_wait <= 0s { wrong_in_a_row = 0 }
+        tab.click("Wander")
+      }
+      else => {
+        guess(tab, 1)
+        if left_to_wait <= 0s {
+          wrong_in_a_row += 1
+          if wrong_in_a_row >= 5 { left_to_wait = 1m }
+        }
+      }
+    }
+
+    tab.click("Bookseller")
+    expect not shows_cards(tab) and tab.is_visible(wait_notice) == (left_to_wait > 0s)
+  }
 }
