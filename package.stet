@@ -7,6 +7,10 @@ limits site
   // The cards are for the bookseller. Every other screen gets only the counts that display offers.
   only site/src/desk/, site/src/display may use site/src/store.stet
 
+  // Only choosing a code at an open desk gets round the wait that wrong codes bring.
+  only site/src/desk/founding may use site/src/desk/lock.keep_open
+  only site/src/desk/founding may use site/src/desk/lock.forget_guesses
+
   // The screens get suggestions and paths from offers, which always applies the visit's rejections.
   only site/src/rules/offers may use site/src/rules/suggestions.suggest
   only site/src/rules/offers may use site/src/rules/paths.find_paths

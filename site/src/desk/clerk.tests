@@ -28,3 +28,11 @@ pub fn choose_file(tab: BrowserTab, text: Str) {
 
 // The cards, the readers, the linked books and the links.
 pub fn totals(tab: BrowserTab) -> List<Text> { tab.texts(css(".stats dd")) }
+
+pub fn found_shop(tab: BrowserTab) {
+  tab.click("Start your own shop")
+  tab.type("Shop's name", "Owl")
+  for field in ["Desk code", "The code again"] { tab.type(field, "4321") }
+
+  tab.click("Open the shop")
+}

@@ -53,7 +53,8 @@ pub view ShopDialog(on.close) {
       store.rename(copy @name.trim(), copy @code)
     }
 
-    if is_done { lock.open_with(@code) }
+    if is_done and seen.code is none { lock.forget_guesses() }
+    if is_done { lock.keep_open(@code) }
     on.close()
   }
 

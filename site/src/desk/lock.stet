@@ -1,6 +1,8 @@
 // The desk shows people's lists, on a screen that customers use too. So it's locked whenever the
 // bookseller leaves it, or leaves it alone.
 import icons { Icon }
+import storage
+import ../rules/guesses { Guesses, Verdict }
 import ../store
 
 const patience = 3m
@@ -8,10 +10,23 @@ const patience = 3m
 // The code that was given since the desk was last locked.
 var given: Text? = none
 
+// Every tab shares these, and they outlast a reload or a crash.
+live guesses = storage.slot("guesses", Guesses(), area: :unsent)
+
 // The sample shop has no code, since its readers are invented.
 pub live is_open = store.shop.code is none or store.shop.code == @given
 
-pub fn open_with(code: Str) { @given = code }
+// Keeps an open desk open, under the code that has just been chosen there.
+pub fn keep_open(code: Str) { @given = code }
+
+pub fn forget_guesses() { @guesses.set(Guesses()) }
+
+fn try_code(typed: Str) -> Verdict {
+  (code, now) = (copy (store.shop.code else return :opened), Clock.now())
+  verdict = @guesses.change(it => it.try_code(typed, code, now))
+  @given = if verdict == :opened { typed } else { none }
+  verdict
+}
 
 pub fn close() { @given = none }
 
@@ -44,10 +59,21 @@ pub view Guarded(children: view()) {
 view CodeForm() {
   var typed = ""
   var was_wrong = false
+  var is_waiting = false
+
+  task follow_the_wait {
+    restart on @guesses.value
+
+    while @guesses.value.is_waiting(Clock.now()) {
+      @is_waiting = true
+      await sleep(250ms)
+    }
+
+    @is_waiting = false
+  }
 
   fn submit() {
-    @was_wrong = store.shop.code != @typed
-    if not @was_wrong { open_with(@typed) }
+    @was_wrong = try_code(copy @typed) == :wrong
     @typed = ""
   }
 
@@ -57,6 +83,11 @@ view CodeForm() {
     <p class="muted">"Our regulars' cards are private."</p>
     <label>"Desk code" <input type="password" autocomplete="off" value={edit @typed}/></label>
     if @was_wrong { <p class="danger" role="alert">"That isn't the code."</p> }
+    if @is_waiting {
+      <p class="alert warning" role="alert">
+        "Too many wrong codes. The desk takes no code for a minute, even the right one."
+      </p>
+    }
     <button class="primary">"Unlock"</button>
   </form>
 }

@@ -1,7 +1,7 @@
 import random
-import test_tabs { BrowserTab, open_tab, role, wait }
+import test_tabs { BrowserTab, css, open_tab, role, wait }
 import ../small_shop { locked_books, open_shop }
-import ./clerk { unlock }
+import ./clerk { found_shop, unlock }
 
 with test_tabs
 
@@ -125,4 +125,48 @@ test "whatever is tried, in any tab, the desk opens just for the right code outs
     tab.click("Bookseller")
     expect not shows_cards(tab) and tab.is_visible(wait_notice) == (left_to_wait > 0s)
   }
+}
+
+test "a tab that slept through the wrong codes heeds the wait, and customers are still served" {
+  other = open_shop(locked_books(), browser: "other")
+  guess(other, 5)
+  tab = open_shop(locked_books())
+  tab.store(:unsent, "guesses", other.stored(:unsent, "guesses") else "", is_heard: false)
+  unlock(tab)
+  expect not shows_cards(tab) and tab.texts(role(:alert)) == [wait_notice]
+
+  for label in ["Wander", "Start from Emma", "Go on to Rebecca"] { tab.click(label) }
+
+  expect tab.texts(css(".thread")) == ["6 readers"]
+}
+
+test "wrong codes count even if the browser can't save them, and the desk opens after the wait" {
+  tab = open_shop(locked_books())
+  tab.set_storage_full(true)
+  guess(tab, 5)
+  unlock(tab)
+  expect not shows_cards(tab)
+  wait(1m)
+  unlock(tab)
+  expect shows_cards(tab)
+}
+
+test "changing the code at an open desk doesn't end a wait, but a new shop starts with none" {
+  (desk, tab) = (open_shop(locked_books()), open_tab("/"))
+  unlock(desk)
+  guess(tab, 5)
+  for label in ["Back room", "Change them"] { desk.click(label) }
+
+  for field in ["Desk code", "The code again"] { desk.type(field, "9999") }
+
+  desk.click("Save")
+  unlock(tab, "9999")
+  expect not shows_cards(tab)
+
+  for label in ["Erase the shop", "Replace"] { desk.click(label) }
+
+  found_shop(desk)
+  guess(tab, 4)
+  unlock(tab)
+  expect tab.is_visible("Lock the desk")
 }
