@@ -1,7 +1,8 @@
 import json
 import test_tabs { BrowserTab, css, open_blank_tab, open_tab }
 import ./desk/clerk { enter_card, found_shop, open_desk, totals, unlock }
-import ./small_shop { locked_books }
+import ./desk/jobs { begin, finish, tiny_shop }
+import ./small_shop { locked_books, open_shop, saved_shop }
 
 with test_tabs
 
@@ -39,4 +40,49 @@ test "the desk warns of a shop that can't be read until the bookseller starts an
   unlock(tab)
   expect totals(tab)[0] == "0" and not warns(tab)
   expect tab.stored(:unsent, "shop.unread") == "scribble"
+}
+
+// What a customer could do at the sample's open desk.
+type Meddling = filing | removing | stocking | erasing
+
+fn meddle(tab: BrowserTab, how: Meddling) {
+  match how {
+    :filing => enter_card(tab, "Ivy", ["piranesi"])
+    :removing => {
+      tab.click(css("tbody tr:first-child [data-tip=Remove]"))
+      finish(tab, :card_removal)
+    }
+    :stocking => {
+      begin(tab, :new_book)
+      tab.type("Title", "Jaws")
+      finish(tab, :new_book)
+    }
+    :erasing => for label in ["Back room", "Erase the shop", "Replace"] { tab.click(label) }
+  }
+}
+
+test "no job at the sample's desk clears that warning, or brings one, even in a tab that slept" {
+  set_time_limit(300s)
+  how = each(Meddling.all)
+  (is_lost, is_heard) = each((true, true), (true, false), (false, true))
+  tab = open_tab("/")
+  tab.click("Bookseller")
+  if is_lost { tab.store(:unsent, "shop", "scribble", is_heard: is_heard) }
+  meddle(tab, how)
+  expect saved_shop(tab).contains("Heron Lane") and warns(tab) == is_lost
+  tab.reload()
+  tab.click("Bookseller")
+  expect warns(tab) == is_lost
+  meddle(tab, :erasing)
+  expect warns(tab) == is_lost
+}
+
+test "a tab that slept with the real shop saves that over the damage, and has nothing to warn of" {
+  tab = open_shop(tiny_shop())
+  unlock(tab)
+  tab.store(:unsent, "shop", "scribble", is_heard: false)
+  enter_card(tab, "Ivy", ["emma"])
+  tab.reload()
+  unlock(tab)
+  expect totals(tab)[0] == "2" and not warns(tab)
 }
