@@ -13,14 +13,14 @@ pub live shop = @saved.value
 pub live edition = @shop.edition()
 
 // Whether the sample is standing in for a saved shop that can't be read.
-pub live is_damaged = @saved.is_unreadable
+pub live is_damaged = @saved.is_unreadable or @shop.is_stand_in()
 
 // Whether the browser kept the latest change.
 pub live is_saved = not @saved.has_failed
 
 // Returns false if the saved shop is no longer the one that was seen.
 pub fn replace_shop(seen: Shop, next: Shop) -> Bool {
-  @saved.change(it => {
+  save(it => {
     it = it.replaced(seen, next) else return false
     true
   })
@@ -42,7 +42,19 @@ pub fn remove_book(id: BookId) { _ = change(it => it.remove_book(id)) }
 // none, and it catches up.
 fn change<R: Owned>(make: pure fn(edit Shop) -> R) -> R? {
   known = copy @edition
-  @saved.change(it => if it.edition() == known { some(make(edit it)) } else { none })
+  save(it => if it.edition() == known { some(make(edit it)) } else { none })
+}
+
+// Saving the sample writes over a shop that can't be read, so the sample has to remember that. A
+// tab that has slept may not have heard of it yet.
+fn save<R: Owned>(make: pure fn(edit Shop) -> R) -> R {
+  if @shop.code is none { @saved.read_again() }
+  is_unreadable = copy @saved.is_unreadable
+  @saved.change(it => {
+    answer = make(edit it)
+    if is_unreadable { it.note_loss() }
+    answer
+  })
 }
 
 // Only :unsent outlasts a crash, and earlier versions kept the shop in :local. Returns where it is.

@@ -1,6 +1,6 @@
 import json
 import test_tabs { BrowserTab, css, open_blank_tab, open_tab }
-import ./desk/clerk { enter_card, found_shop, open_desk, totals, unlock }
+import ./desk/clerk { choose_file, enter_card, found_shop, open_desk, totals, unlock }
 import ./desk/jobs { begin, finish, tiny_shop }
 import ./small_shop { locked_books, open_shop, saved_shop }
 
@@ -85,4 +85,20 @@ test "a tab that slept with the real shop saves that over the damage, and has no
   tab.reload()
   unlock(tab)
   expect totals(tab)[0] == "2" and not warns(tab)
+}
+
+test "the warning doesn't come back with the stand-in's backup, or when the next shop is erased" {
+  tab = open_tab("/")
+  tab.store(:unsent, "shop", "scribble")
+  tab.click("Bookseller")
+  meddle(tab, :filing)
+  for label in ["Back room", "Download a backup"] { tab.click(label) }
+
+  found_shop(tab)
+  tab.click("Back room")
+  choose_file(tab, tab.downloads()[0].text())
+  tab.click("Replace")
+  expect totals(tab)[0] == "325" and not warns(tab)
+  meddle(tab, :erasing)
+  expect totals(tab)[0] == "324" and not warns(tab)
 }

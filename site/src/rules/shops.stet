@@ -19,12 +19,16 @@ pub type Shop {
   pub readonly last_id: Int,
   pub readonly code: Text? = none,  // It unlocks the desk. Only the sample shop has none.
   replacements: Int = 0,
+  covers_loss: Bool = false,  // It only means something in the sample.
 }
   // Soundness isn't claimed of every Shop, since a saved one with a flaw could then not be opened.
   claim every method {
     if is_sound(old self) { is_sound(self) }
   }
   claim every method { reuses_no_id(old self, self) }
+  claim every method {
+    if old @is_stand_in() { @is_stand_in() or @code is not none }
+  }
 
 pub Shop is Json
 
@@ -32,6 +36,16 @@ pub Shop is Json
 pub data Edition { number: Int, is_sample: Bool }
 
 pub fn Shop.edition(self) -> Edition { Edition { number: @replacements, is_sample: @code is none } }
+
+// Whether this is the sample, in the place of a saved shop that couldn't be read.
+pub fn Shop.is_stand_in(self) -> Bool { @covers_loss and @code is none }
+
+pub fn Shop.note_loss(edit self) {
+  claim @is_stand_in() == (@code is none)
+  claim identical(self, Shop { ..old self, covers_loss: @covers_loss })
+
+  @covers_loss = @code is none
+}
 
 pub fn Shop.new(name: Str, books: [Book], cards: [Card], code: Text? = none) -> Shop {
   claim is_sound(result)
@@ -73,13 +87,17 @@ pub fn Shop.replaced(self, seen: Shop, next: Shop) -> Shop? {
   claim (result is none) == (self != seen)
   claim if result is some(shop) {
     shop.edition().number > @edition().number
-      and shop == Shop { ..next, replacements: shop.replacements }
+      and shop == Shop { ..next, replacements: shop.replacements, covers_loss: shop.covers_loss }
   }
+
+  // Erasing a stand-in leaves a stand-in, and only a shop with a code ends that.
+  claim if result is some(shop) { shop.is_stand_in() == (@is_stand_in() and next.code is none) }
 
   claim if result is some(shop) and is_sound(next) { is_sound(shop) }
 
   if self != seen { return none }
-  Shop { ..next, replacements: @replacements + 1 }
+  covers_loss = @is_stand_in() and next.code is none
+  Shop { ..next, replacements: @replacements + 1, covers_loss }
 }
 
 pub table CardProblem | message: Str {
