@@ -1,8 +1,8 @@
 import random
-import test_tabs { BrowserTab, css }
+import test_tabs { BrowserTab, css, open_tab }
 import ../rules/shops { Shop }
 import ../shopper { Deed, any_shop, do_something, linked_to, number_of, shared_readers, title_of }
-import ../small_shop { open_shop }
+import ../small_shop { open_shop, small_books }
 
 with test_tabs
 
@@ -96,4 +96,23 @@ fn can_cross(shop: Shop, memory: Memory) -> Bool {
   }
 
   from != to and reached.has(to)
+}
+
+test "whatever is left on a screen, in any tab, a new customer finds it as the first one did" {
+  set_time_limit(120s)
+  (screen, fields): (Text, List<Text>) = each(
+    ("Wander", ["A book you love"]),
+    ("Stepping stones", ["From a book you know", "To a book you mean to read"]),
+  )
+
+  tab = open_shop(small_books())
+  door = if each(true, false) { tab } else { open_tab("/") }
+  tab.click(screen)
+  untouched = tab.screen()
+  for field in fields { tab.type(field, "emm") }
+
+  expect tab.screen() != untouched
+  door.click("New customer")
+  tab.click(screen)
+  expect fields.all(field => tab.value(field) == "") and tab.screen() == untouched
 }
