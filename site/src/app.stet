@@ -21,8 +21,8 @@ view Page() {
       <tabs.Panel id="screens">
         match screens.current {
           :wandering | :crossing if display.catalog.is_empty() => <NothingLinked/>
-          :wandering => <Wander/>
-          :crossing => <Stones/>
+          :wandering => <Wander key={customer.number}/>
+          :crossing => <Stones key={customer.number}/>
           :bookselling => <Desk/>
         }
       </tabs.Panel>

@@ -7,6 +7,10 @@ import ../rules/steps { steps_along }
 import ../rules/visits { Move, Visit }
 
 live saved = storage.slot("visit", Visit())
+live departures = storage.slot("departures", 0)
+
+// It changes in every tab when the customer leaves, so that their screens can start afresh.
+pub live number = @departures.value
 
 pub live visit = @saved.value
 pub live wanted = display.catalog.filter(book => not @visit.rejected.has(book.id))
@@ -33,7 +37,10 @@ pub fn make(move: Move) {
   @saved.change(it => it.make(move))
 }
 
-pub fn leave() { @saved.set(Visit()) }
+pub fn leave() {
+  @saved.set(Visit())
+  @departures.change(it => it += 1)
+}
 
 // For a move that leads to another book, and so starts the screen afresh.
 pub fn go(move: Move) {
