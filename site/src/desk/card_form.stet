@@ -21,16 +21,19 @@ pub data CardDraft {
 pub view NewCard(edit draft: CardDraft) {
   var filed = 0
 
-  <CardForm
-    key={@filed}
-    heading="A new card"
-    draft={edit @draft}
-    takes_focus={@filed > 0}
-    on.filed={
-      @draft = CardDraft {}
-      @filed += 1
-    }
-  />
+  <div class="stack">
+    <CardForm
+      key={@filed}
+      heading="A new card"
+      draft={edit @draft}
+      takes_focus={@filed > 0}
+      on.filed={
+        @draft = CardDraft {}
+        @filed += 1
+      }
+    />
+    <small class="muted">"For privacy, enter several cards at a sitting."</small>
+  </div>
 }
 
 pub view Correction(edit draft: CardDraft, on.close) {

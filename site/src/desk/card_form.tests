@@ -199,3 +199,17 @@ test "for a name that's in the box, the desk advises something that makes anothe
   tab.type("Reader's name", "Dan A.")
   expect tab.has_text(css(".repeat"), "If this is someone else, add a surname or a number.")
 }
+
+test "the new card's form advises entering several at a sitting" {
+  expect open_desk().is_visible("For privacy, enter several cards at a sitting.")
+}
+
+test "correcting a card that another tab has removed files it again, and asks as a new one would" {
+  tab = open_desk_with(["Jim Lee", "J. Lee"])
+  tab.click("Correct J. Lee's card")
+  tab.store(:unsent, "shop", json.encode(shop_with(["Jim Lee"])), is_heard: each(true, false))
+  tab.click(css("dialog button", text: "File the card"))
+  expect asked(tab) == ["Jim Lee"]
+  answer(tab, "Someone else")
+  expect totals(tab)[..2] == ["2", "2"]
+}
