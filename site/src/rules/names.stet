@@ -25,11 +25,13 @@ pub fn title_key(title: Str) -> Text {
 
 // Whether two names might be one person's. Their words have to pair off, in any order, each with
 // its equal or its initial.
-pub fn are_alike(name: Str, other: Str) -> Bool {
-  var unpaired = words_of(other)
+pub fn are_alike(name: Str, other: Str) -> Bool { pair_off(words_of(name), words_of(other)) }
+
+pub fn pair_off(words: [Text], others: [Text]) -> Bool {
+  var unpaired: List<Text> = others
 
   // Whole words choose first, since an initial can make do with whatever they leave.
-  for word in words_of(name).sorted_by(it => is_initial(it)) {
+  for word in words.sorted_by(it => is_initial(it)) {
     at = unpaired.find(word)
       else unpaired.find_where(it => stands_for(it, word) or stands_for(word, it))
       else return false
@@ -39,7 +41,17 @@ pub fn are_alike(name: Str, other: Str) -> Bool {
   unpaired.is_empty()
 }
 
-fn words_of(name: Str) -> List<Text> {
+// Like names have the same outline, so among many names only those that share one need comparing.
+pub fn outline_of(words: [Text]) -> List<Text> {
+  words
+    .map(word => {
+      first = word.first_chars(1)
+      Text(if is_initial(first) { first } else { word })
+    })
+    .sorted()
+}
+
+pub fn words_of(name: Str) -> List<Text> {
   unicode
     .split_where(name, it => it is ',' | '.' | '，' | '．')
     .flat_map(part => unicode.words(part))

@@ -16,6 +16,7 @@ test "names are alike whatever their order, capitals, accents and punctuation" {
   )
 
   expect are_alike(name, other) and are_alike(other, name)
+  expect outline_of(words_of(name)) == outline_of(words_of(other))
 }
 
 test "names aren't alike if a word is left over, or only begins like its partner" {
@@ -60,6 +61,7 @@ test "any names of up to three words are alike just when some way pairs them off
   for name in names {
     for other in names {
       expect are_alike(name.join(" "), other.join(".")) == can_pair_off(name, other)
+      if can_pair_off(name, other) { expect outline_of(name) == outline_of(other) }
     }
   }
 }
