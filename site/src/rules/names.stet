@@ -23,6 +23,14 @@ pub fn title_key(title: Str) -> Text {
   key
 }
 
+// The title's key, and its key without a leading article if it has one. Two titles that share one
+// of these might be one book's.
+pub fn loose_keys(title: Str) -> List<Text> {
+  words = unicode.words(title)
+  has_article = words.size > 1 and title_key(words[0]) is "the" | "a" | "an"
+  if has_article { [title_key(title), title_key(words[1..].join(" "))] } else { [title_key(title)] }
+}
+
 // Whether two names might be one person's. Their words have to pair off, in any order, each with
 // its equal or its initial.
 pub fn are_alike(name: Str, other: Str) -> Bool { pair_off(words_of(name), words_of(other)) }
