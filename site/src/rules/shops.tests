@@ -66,3 +66,44 @@ test "a like reader is listed once, and only for a card that would bring in a ne
   expect shop.readers_like(Card { ..shop.cards[4], reader: "j lee" }) == []
   expect shop.readers_like(Card { ..shop.cards[3], reader: "Lee, J." }) == ["Jo Lee"]
 }
+
+fn small_stack() -> Stack {
+  cards = [
+    Card { ..fixtures.card("Ann", [1, 3]), id: 4 },
+    Card { ..fixtures.card("Bo", [2]), id: 5 },
+  ]
+  Stack { books: [fixtures.book(3, "Kim")], cards }
+}
+
+test "a stack is only filed in the shop that was seen, and taking it back frees no id" {
+  var shop = two_books()
+  expect not shop.put_stack(Shop { ..shop, name: "Other" }, small_stack()) and shop == two_books()
+  expect shop.put_stack(two_books(), small_stack())
+  expect shop.books.size == 3 and shop.cards == small_stack().cards
+  filing = Filing { before: two_books(), after: shop }
+  expect shop.taken_back(filing) == Shop { ..two_books(), last_id: 5 }
+  shop.remove_card(4)
+  expect shop.taken_back(filing) is none
+}
+
+test "none of a stack is filed if any of it has a problem, or there's no room for it all" {
+  var stack = small_stack(), shop = two_books()
+  match each(0..7) {
+    0 => stack.books[0].title = " "
+    1 => stack.books[0].id = BookId(2)
+    2 => stack.cards[1].id = 4
+    3 => stack.cards[1].reader = "?"
+    4 => stack.cards[1].loved = ids([9])
+    5 => stack.cards[1].gave_up = ids([2])
+    else => {
+      shop.last_id = highest_id - 1
+      stack = Stack {
+        books: [fixtures.book(highest_id, "Kim"), fixtures.book(highest_id + 1, "She")],
+        cards: [],
+      }
+    }
+  }
+
+  seen = copy shop
+  expect not shop.put_stack(seen, stack) and shop == seen
+}

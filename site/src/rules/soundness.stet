@@ -1,7 +1,7 @@
 // What has to be true of a shop, and the test of it for one that comes from outside.
 import ./books { Book, BookId }
 import ./regulars { Card }
-import ./shops { Shop, card_problem, highest_id }
+import ./shops { Shop, Stack, card_problem, highest_id }
 
 pub spec fn is_sound(shop: Shop) -> Bool {
   0 <= shop.last_id <= highest_id
@@ -60,6 +60,17 @@ pub fn passes_inspection(shop: Shop) -> Bool {
     and inspect_books(shop.books, shop.last_id)
     and inspect_ids(shop.cards, shop.last_id)
     and shop.cards.all(card => inspect_card(card, known))
+}
+
+// Whether the stack would keep a sound shop sound. It doesn't look for flaws that the shop already
+// has, which don't stop a card being filed by hand either.
+pub fn fits(stack: Stack, shop: Shop) -> Bool {
+  if not shop.has_room_for(stack) { return false }
+  known = Set.of((shop.books + stack.books).map(book => book.id))
+  (every i, book in stack.books { Int(book.id) == shop.last_id + 1 + i and not book.title.is_blank() })
+    and every i, card in stack.cards {
+      card.id == shop.last_id + stack.books.size + 1 + i and inspect_card(card, known)
+    }
 }
 
 pub fn flawed_cards(shop: Shop) -> List<Card> {
