@@ -56,6 +56,40 @@ pub fn shop_of(name: Str, titles: [Text], cards: [Card], code: Text? = none) -> 
   Shop(name, stock, List.filled_by(cards.size, i => Card { ..cards[i], id: i + 1 }), code: code)
 }
 
+// The shop and the stacks that the owner gave as cases of pasting.
+pub fn jo_lees_shop() -> Shop {
+  stock = [
+    book(1, "Dune", "Frank Herbert"),
+    book(2, "Emma", "Jane Austen"),
+    book(3, "The Hobbit", "J.R.R. Tolkien"),
+  ]
+
+  Shop("Shop", stock, [Card { ..card("Jo Lee", [1, 2]), id: 4 }], code: "4321")
+}
+
+pub const plain_stack = """
+  Reader | Title | Author | Verdict | Shelf
+  Bo Chan | dune
+  | Emma | Jane Austen | Loved
+  | Ulysses | | gave up
+  Cy Diaz | DUNE | | gave up
+  | ulysses | James Joyce | | classics
+
+  bo chan | Piranesi
+  Cy Diaz | Emma
+  | Dune
+  """
+
+// "Member n" loved the eight books from "Title n" on.
+pub fn members_stack(count: Int) -> Text {
+  var text = ""
+  for member in 1..=count {
+    for title in member..member + 8 { text.add("Member {member} | Title {title}\n") }
+  }
+
+  text
+}
+
 // A shop's fields, with nothing to keep them sound.
 pub data Loose { name: Text, books: List<Book>, cards: List<Card>, last_id: Int }
 pub Loose is json.Json

@@ -43,6 +43,9 @@ pub fn Links.is_linked(self, book: BookId) -> Bool {
   not (@by_book.get(book) else return false).is_empty()
 }
 
+// Each link is kept in both directions.
+pub fn Links.count(self) -> Int { @by_book.keys().sum(book => @by_book[book].size) / 2 }
+
 // Whether half of the regulars loved it.
 pub fn Links.is_bestseller(self, book: BookId) -> Bool { @bestsellers.has(book) }
 
