@@ -9,7 +9,7 @@ pub live shop_name = store.shop.name
 pub live is_sample = store.shop.code is none
 pub live web = Links(store.shop.cards, store.shop.books)
 pub live catalog = browsing.on_display(store.shop.books, @web)
-pub live link_count = @catalog.sum(it => @web.neighbors(it.id).size) / 2
+pub live link_count = @web.count()
 pub live chart = Chart(@catalog.map(it => it.id), @web)
 
 live by_id = Map.of(@catalog, it => (it.id, it))

@@ -3,7 +3,7 @@ import page
 import storage
 import ./rules/books { Book, BookId }
 import ./rules/regulars { Card }
-import ./rules/shops { Shop }
+import ./rules/shops { Shop, Stack }
 import ./sample/sample
 
 var area = move_to_safe_area()
@@ -37,6 +37,8 @@ pub fn remove_card(id: Int) { _ = change(it => it.remove_card(id)) }
 pub fn put_book(book: Book) -> BookId? { try change(it => it.put_book(book)) }
 
 pub fn remove_book(id: BookId) { _ = change(it => it.remove_book(id)) }
+
+pub fn put_stack(seen: Shop, stack: Stack) -> Bool { change(it => it.put_stack(seen, stack)) else false }
 
 // A tab that has slept may not know that the shop was replaced. Its change is then refused, with
 // none, and it catches up.

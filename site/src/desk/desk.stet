@@ -12,10 +12,12 @@ import ./card_box { CardBox }
 import ./card_form { CardDraft, Correction, NewCard }
 import ./founding { SampleNotice }
 import ./lock { Guarded }
+import ./stack_form { StackForm }
 import ./stock { Stock }
 
 table Drawer | label: Str {
   cards      | "Cards"
+  stack      | "Paste a stack"
   books      | "Books"
   back_room  | "Back room"
 }
@@ -25,6 +27,7 @@ data Drafts {
   new_card: CardDraft = CardDraft {},
   correction: CardDraft? = none,
   book: Book? = none,
+  stack: Text = "",
 }
 
 var drafts = Drafts {}
@@ -45,8 +48,14 @@ task guard_unsaved_work {
 // The key keeps a dialog about one shop from staying open in the next.
 pub view Desk() { <Guarded><OpenDesk key={store.edition}/></Guarded> }
 
+// The desk opens where there's work to finish.
+fn first_drawer() -> Drawer {
+  if @drafts.book is not none { return :books }
+  if @drafts.stack.is_empty() or @drafts.correction is not none { :cards } else { :stack }
+}
+
 view OpenDesk() {
-  var drawer = if @drafts.book is none { Drawer.cards } else { Drawer.books }
+  var drawer = first_drawer()
 
   <section class="stack desk">
     <header class="row">
@@ -79,6 +88,7 @@ view OpenDesk() {
           <NewCard draft={edit @drafts.new_card}/>
           <CardBox on.correct={@drafts.correction = CardDraft { card: value }}/>
         </div>
+        :stack => <StackForm text={edit @drafts.stack}/>
         :books => <Stock on.open={@drafts.book = value}/>
         :back_room => <BackRoom/>
       }

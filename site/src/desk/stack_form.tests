@@ -1,0 +1,102 @@
+import json
+import test_tabs { BrowserTab, css, role }
+import ../rules/fixtures { card, jo_lees_shop, members_stack, plain_stack }
+import ../small_shop { saved_shop }
+import ./clerk {
+  figures, file_stack, open_jo_lees_desk, preview_stack, readers_between, totals, unlock,
+}
+
+with test_tabs
+
+fn cells(tab: BrowserTab, row: Str) -> List<Text> { tab.texts(css("tbody tr:{row} td")) }
+
+test "a stack is previewed, and then filed just as the preview said" {
+  tab = open_jo_lees_desk()
+  preview_stack(tab, plain_stack.replace("|", each("|", "\t")))
+  expect figures(tab) == ["2", "0", "2", "1", "2"] and totals(tab)[0] == "1"
+  expect tab.texts(css(".outcome td"))
+    == ["Piranesi", "", "Other", "Ulysses", "James Joyce", "Classics"]
+
+  tab.click("File the stack")
+  expect totals(tab) == ["3", "3", "2 of 5", "1"] and tab.is_visible("The stack is filed.")
+  expect tab.value("A stack of cards") == "" and figures(tab) == []
+  tab.reload()
+  expect tab.browser_messages() == []
+  expect readers_between(tab, "dune", "Emma") == ["3 readers loved both"]
+  expect cells(tab, "nth-child(1)")[..3] == ["Cy Diaz", "Ulysses · Emma · Dune", ""]
+  expect cells(tab, "nth-child(2)")[..3] == ["Bo Chan", "Dune · Emma · Piranesi", "Ulysses"]
+  tab.click(role(:tab, "Books"))
+  expect cells(tab, "nth-child(3)")[..3] == ["Piranesi", "", "Other"]
+  expect cells(tab, "nth-child(5)")[..3] == ["Ulysses", "James Joyce", "Classics"]
+}
+
+test "every mistake is listed with its line, and nothing can be filed" {
+  tab = open_jo_lees_desk()
+  preview_stack(tab, """
+    | Dune
+    Bo Chan | Emma | | liked
+    Bo Chan | Piranesi
+    Cy Diaz | | Jane Austen
+    Cy Diaz | Dune | | | Cookery
+    """)
+
+  expect tab.texts(css(".mistakes li")) == [
+    "Line 1: It has no reader.",
+    "Line 2: The verdict has to be “loved” or “gave up”.",
+    "Line 4: It has no title.",
+    "Line 5: The shop has no such shelf.",
+  ]
+  expect tab.is_disabled("File the stack") and saved_shop(tab) == json.encode(jo_lees_shop())
+}
+
+test "a stack that has been edited isn't filed until it's previewed again" {
+  tab = open_jo_lees_desk()
+  preview_stack(tab, "Bo | Kim")
+  tab.type("A stack of cards", "Bo | Kim\nCy | Kim")
+  expect tab.is_disabled("File the stack")
+  expect tab.is_visible("The text has changed, so preview the stack again.")
+  for label in ["Preview the stack", "File the stack"] { tab.click(label) }
+
+  expect totals(tab)[0] == "3"
+}
+
+test "after another tab's change it needs a fresh preview, whether or not this tab has heard" {
+  is_heard = each(true, false)
+  tab = open_jo_lees_desk()
+  preview_stack(tab, plain_stack)
+  var changed = jo_lees_shop()
+  expect changed.put_card(card("Bo Chan", [3]))
+  tab.store(:unsent, "shop", json.encode(changed), is_heard: is_heard)
+  if not is_heard { tab.click("File the stack") }
+  expect tab.is_disabled("File the stack") and saved_shop(tab) == json.encode(changed)
+  expect tab.is_visible("The shop has changed, so preview the stack again.")
+
+  tab.click("Preview the stack")
+  expect figures(tab) == ["2", "0", "1", "1", "2"]
+  tab.click("File the stack")
+  expect totals(tab) == ["4", "3", "2 of 5", "1"]
+}
+
+test "a stack that the browser can't save isn't called filed, and its text stays" {
+  tab = open_jo_lees_desk()
+  tab.set_storage_full(true)
+  file_stack(tab, plain_stack)
+  expect not tab.is_visible("The stack is filed.") and tab.value("A stack of cards") == plain_stack
+  expect saved_shop(tab) == json.encode(jo_lees_shop())
+
+  tab.set_storage_full(false)
+  file_stack(tab, plain_stack)
+  tab.reload()
+  unlock(tab)
+  expect totals(tab) == ["3", "3", "2 of 5", "1"]
+}
+
+test "a thousand cards are previewed and filed" {
+  set_time_limit(120s)
+  tab = open_jo_lees_desk()
+  preview_stack(tab, members_stack(1000))
+  expect figures(tab) == ["1,000", "0", "1,000", "5,000", "1,007"]
+  tab.click("File the stack")
+  expect totals(tab) == ["1001", "1001", "1003 of 1010", "5000"]
+  expect readers_between(tab, "Title 500", "Title 501") == ["7 readers loved both"]
+}
