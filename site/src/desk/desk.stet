@@ -5,6 +5,7 @@ import widgets/tabs
 import ../display
 import ../rules/books { Book }
 import ../rules/regulars { gather }
+import ../rules/rolls { Answers }
 import ../store
 import ./back_room { BackRoom }
 import ./book_form { BookDialog }
@@ -32,11 +33,15 @@ data Drafts {
 
 var drafts = Drafts {}
 
+// These outlast an emptied field, since a mended stack may be about to take the old one's place.
+var answers = Answers()
+
 // Their ids would mean other things in the next shop, and the sample's desk is open to anyone.
 task discard_with_the_shop {
   restart on store.edition
 
   @drafts = Drafts {}
+  @answers = Answers()
 }
 
 task guard_unsaved_work {
@@ -88,7 +93,7 @@ view OpenDesk() {
           <NewCard draft={edit @drafts.new_card}/>
           <CardBox on.correct={@drafts.correction = CardDraft { card: value }}/>
         </div>
-        :stack => <StackForm text={edit @drafts.stack}/>
+        :stack => <StackForm text={edit @drafts.stack} answers={edit @answers}/>
         :books => <Stock on.open={@drafts.book = value}/>
         :back_room => <BackRoom/>
       }

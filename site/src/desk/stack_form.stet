@@ -2,27 +2,29 @@
 import extra/code_view { CodeField }
 import widgets/toasts
 import ../rules/books { Shelf }
+import ../rules/rolls { Answers }
 import ../rules/stacks { Plan, Preview }
 import ../store
-import ./stack_preview { Figures, Mistakes, NewBooks }
+import ./stack_preview { Figures, Mistakes, NewBooks, Questions }
 
 const example = """
   Reader  | Title   | Author      | Verdict | Shelf
-  Bo Chan | Emma    | Jane Austen
+  Ann Orr | Emma    | Jane Austen
           | Ulysses | James Joyce | gave up | Classics
   """
 
-pub view StackForm(edit text: Text) {
+pub view StackForm(edit text: Text, edit answers: Answers) {
   // It's only made on request, so it can't change just as the bookseller goes to file it.
   var preview: Preview? = none
 
-  fn refresh() { @preview = Preview(store.shop, @text, Map()) }
+  fn refresh() { @preview = Preview(store.shop, @text, @answers) }
 
   fn file(seen: Preview, plan: Plan) {
     if not store.put_stack(seen.shop, plan.stack) { return }
     @preview = none
     if not store.is_saved { return }
     @text = ""
+    @answers = Answers()
     Window.focus("stack")
 
     // A toast can outlast the desk, so it never names a reader or a book.
@@ -38,13 +40,34 @@ pub view StackForm(edit text: Text) {
   <div class="pasting">
     <div class="stack">
       <Format/>
-      <CodeField id="stack" aria-label="A stack of cards" autocomplete="off" value={edit @text}/>
+      <CodeField
+        id="stack"
+        aria-label="A stack of cards"
+        autocomplete="off"
+        indent="\t"
+        value={edit @text}
+      />
       <div class="row">
         <button disabled={@text.is_blank()} on.click={refresh()}>"Preview the stack"</button>
       </div>
     </div>
     if @preview is some(shown) {
-      <Outcome preview={shown} text={@text} on.file={file(shown, value)}/>
+      <Outcome preview={shown} text={@text} on.file={file(shown, value)}>
+        <Questions
+          heading="Which book is this?"
+          neither="A different book"
+          questions={shown.book_questions}
+          answers={edit @answers}
+          on.answer={refresh()}
+        />
+        <Questions
+          heading="Whose card is this?"
+          neither="Someone else"
+          questions={shown.reader_questions}
+          answers={edit @answers}
+          on.answer={refresh()}
+        />
+      </Outcome>
     }
   </div>
 }
@@ -61,7 +84,7 @@ view Format() {
 }
 
 // One that's out of date stays on show, so that its mistakes can be mended one after another.
-view Outcome(preview: Preview, text: Str, on.file: Plan) {
+view Outcome(preview: Preview, text: Str, on.file: Plan, children: view()) {
   live is_of_this_shop = preview.shop == store.shop
   live is_fresh = @is_of_this_shop and preview.text == text
   live plan: Plan? = if @is_fresh and preview.outlook is :ready(it) { it } else { none }
@@ -74,6 +97,7 @@ view Outcome(preview: Preview, text: Str, on.file: Plan) {
       </p>
     }
     <Mistakes mistakes={preview.mistakes}/>
+    children()
     match preview.outlook {
       :unsettled => <p class="muted">
         "Nothing can be filed while there's a mistake or an open question."

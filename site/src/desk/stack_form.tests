@@ -100,3 +100,11 @@ test "a thousand cards are previewed and filed" {
   expect totals(tab) == ["1001", "1001", "1003 of 1010", "5000"]
   expect readers_between(tab, "Title 500", "Title 501") == ["7 readers loved both"]
 }
+
+test "the Tab key moves on to a line's next cell" {
+  tab = open_jo_lees_desk()
+  preview_stack(tab, "Bo")
+  tab.press_in("A stack of cards", "tab")
+  tab.paste("A stack of cards", "Kim")
+  expect tab.value("A stack of cards") == "Bo\tKim"
+}

@@ -1,6 +1,7 @@
 // The parts of a stack's preview.
 import fields
 import extra/data_table { column }
+import ../rules/rolls { Answers, Question }
 import ../rules/stacks { Mistake, Plan }
 
 pub view Mistakes(mistakes: [Mistake]) {
@@ -8,8 +9,55 @@ pub view Mistakes(mistakes: [Mistake]) {
 
   <h3>{mistakes.size.with_noun("mistake", "mistakes")}</h3>
   <ul class="mistakes">
-    for i, mistake in mistakes key i {
+    for i, mistake in mistakes key i row_height 26 {
       <li><strong>"Line {mistake.line}: "</strong>{mistake.fault.message}</li>
+    }
+  </ul>
+}
+
+// A question stays once it's answered, so that a slip can be put right.
+pub view Questions(
+  heading: Str,
+  neither: Str,
+  questions: [Question],
+  edit answers: Answers,
+  on.answer,
+) {
+  live open = questions.count(it => it.reply == :open)
+
+  fn answer(question: Question, choice: Int?) {
+    question.answer(edit @answers, choice)
+    on.answer()
+  }
+
+  if questions.is_empty() { return }
+
+  <h3>
+    {heading} if @open > 0 { " " <span class="badge warning">"{@open} to answer"</span> }
+  </h3>
+  <ul class="questions">
+    for question in questions key question.subject.id row_height 70 {
+      <li class.open={question.reply == :open}>
+        <p><strong>"Line {question.line}: "</strong>{question.subject.label}</p>
+        <div class="row" role="group" aria-label={question.subject.label}>
+          for at, choice in question.choices key at {
+            <button
+              class="small"
+              aria-pressed={question.reply == :chosen(at)}
+              on.click={answer(question, at)}
+            >
+              {choice.label}
+            </button>
+          }
+          <button
+            class="small"
+            aria-pressed={question.reply == :different}
+            on.click={answer(question, none)}
+          >
+            {neither}
+          </button>
+        </div>
+      </li>
     }
   </ul>
 }
@@ -31,7 +79,13 @@ pub data NewBookRow { id: Int, title: Text, author: Text, shelf: Text }
 pub NewBookRow is fields.Fields
 
 pub view NewBooks(plan: Plan) {
-  live rows = plan.new_books().map(it => NewBookRow { id: Int(it.id), title: it.title, author: it.author, shelf: it.shelf.label })
+  live rows = plan.new_books().map(it => NewBookRow {
+    id: Int(it.id),
+    title: it.title,
+    author: it.author,
+    shelf: it.shelf.label,
+  })
+
   live columns = [
     column("title", "New book", sortable: false),
     column("author", "By", sortable: false),
@@ -40,7 +94,9 @@ pub view NewBooks(plan: Plan) {
   live table = data_table.table(@rows, row => "{row.id}", @columns)
 
   if not @rows.is_empty() {
-    <small class="muted">"Look for misspelled titles, which would become books of their own."</small>
+    <small class="muted">
+      "Look for misspelled titles, which would become books of their own."
+    </small>
     <data_table.Table table={@table} label="New books"/>
     if @table.page_count > 1 { <data_table.Footer table={@table}/> }
   }
