@@ -3,7 +3,7 @@ import page
 import storage
 import ./rules/books { Book, BookId }
 import ./rules/regulars { Card }
-import ./rules/shops { Shop, Stack }
+import ./rules/shops { Filing, Shop, Stack }
 import ./sample/sample
 
 var area = move_to_safe_area()
@@ -39,6 +39,14 @@ pub fn put_book(book: Book) -> BookId? { try change(it => it.put_book(book)) }
 pub fn remove_book(id: BookId) { _ = change(it => it.remove_book(id)) }
 
 pub fn put_stack(seen: Shop, stack: Stack) -> Bool { change(it => it.put_stack(seen, stack)) else false }
+
+// Returns false if the saved shop has changed since that stack was filed.
+pub fn take_back(filing: Filing) -> Bool {
+  save(it => {
+    it = it.taken_back(filing) else return false
+    true
+  })
+}
 
 // A tab that has slept may not know that the shop was replaced. Its change is then refused, with
 // none, and it catches up.

@@ -15,6 +15,7 @@ import ./founding { SampleNotice }
 import ./lock { Guarded }
 import ./stack_form { StackForm }
 import ./stock { Stock }
+import ./taking_back { TakeBackOffer }
 
 table Drawer | label: Str {
   cards      | "Cards"
@@ -78,6 +79,7 @@ view OpenDesk() {
     }
     if display.is_sample { <SampleNotice/> }
     <Totals/>
+    <TakeBackOffer/>
     <tabs.Tabs
       id="drawers"
       aria-label="Desk"

@@ -6,6 +6,7 @@ import ../rules/rolls { Answers }
 import ../rules/stacks { Plan, Preview }
 import ../store
 import ./stack_preview { Figures, Mistakes, NewBooks, Questions }
+import ./taking_back
 
 const example = """
   Reader  | Title   | Author      | Verdict | Shelf
@@ -21,6 +22,7 @@ pub view StackForm(edit text: Text, edit answers: Answers) {
 
   fn file(seen: Preview, plan: Plan) {
     if not store.put_stack(seen.shop, plan.stack) { return }
+    taking_back.offer(seen.shop)
     @preview = none
     if not store.is_saved { return }
     @text = ""

@@ -1,0 +1,54 @@
+// Undoing the stack that was last filed, for as long as nothing else would be undone with it.
+import widgets/dialog
+import widgets/toasts
+import ../rules/shops { Filing, Shop }
+import ../store
+
+// It's kept here, so that it's still there after the desk has locked.
+var latest: Filing? = none
+
+// The offer doesn't come back if a later change puts the shop as it was.
+task withdraw_on_change {
+  restart on store.shop
+
+  if @latest is some(filing) and filing.after != store.shop { @latest = none }
+}
+
+// A stack that changed nothing leaves the offer for the one before.
+pub fn offer(before: Shop) {
+  if before.cards != store.shop.cards { @latest = Filing { before, after: store.shop } }
+}
+
+pub view TakeBackOffer() {
+  if @latest is some(filing) { <Offer filing={filing}/> }
+}
+
+view Offer(filing: Filing) {
+  var is_asking = false
+  live cards = (filing.after.cards.size - filing.before.cards.size).with_noun("card", "cards")
+  live titles = (filing.after.books.size - filing.before.books.size).with_noun("book", "books")
+
+  // A task ends with its view, so the question doesn't wait for whoever unlocks the desk next.
+  task ask {
+    run while @is_asking
+
+    seen = copy filing
+    is_sure = await dialog.confirm(
+      "Take back the stack's {@cards} and {@titles}?",
+      detail: "The books and cards will be as they were before it was filed.",
+      accept: "Take it back",
+      is_destructive: true,
+    )
+
+    if is_sure and not store.take_back(seen) {
+      toasts.show("The shop has just changed in another tab, so the stack stays.", kind: :error)
+    }
+
+    @is_asking = false
+  }
+
+  <div class="row last-stack">
+    <p>"The last stack added {@cards} and {@titles}."</p>
+    <button class="small" on.click={@is_asking = true}>"Take back the stack"</button>
+  </div>
+}
