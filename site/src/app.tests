@@ -36,6 +36,7 @@ test "every screen fits a small phone" {
     "Stepping stones",
     moby_dick,
     "Bookseller",
+    "Paste a stack",
     "Back room",
   ] {
     tab.click(target)

@@ -2,7 +2,7 @@
 import json
 import random { Rng }
 import test_tabs { BrowserTab, css, open_tab, role, wait }
-import ./desk/clerk { enter_card, unlock }
+import ./desk/clerk { enter_card, file_stack, preview_stack, unlock }
 import ./rules/books { Book, BookId }
 import ./rules/fixtures { club, shop_of }
 import ./rules/regulars { Card }
@@ -74,7 +74,17 @@ test "whatever a customer does, the screen tells no secret and doesn't depend on
 }
 
 // What the bookseller was doing when they left the desk.
-type Chore = writing | picking | filing | looking_up | renaming | correcting | removing | asking
+type Chore =
+  | writing
+  | picking
+  | filing
+  | looking_up
+  | renaming
+  | correcting
+  | removing
+  | asking
+  | pasting
+  | filing_a_stack
 
 fn begin(tab: BrowserTab, chore: Chore) {
   match chore {
@@ -96,6 +106,11 @@ fn begin(tab: BrowserTab, chore: Chore) {
     :correcting => if not tab.is_visible("Correct a card") { tab.click("Correct Gus 1's card") }
     :removing => tab.click("Remove Gus 1's card")
     :asking => enter_card(tab, "1, Gus", if tab.count(css(".chip")) == 0 { ["secret"] } else { [] })
+    :pasting => preview_stack(tab, "1, Gus | The Secret\nGus 1")
+    :filing_a_stack => {
+      file_stack(tab, "Gus 0 | Secret | | gave up")
+      tab.click(role(:tab, "Cards"))
+    }
   }
 }
 
@@ -167,6 +182,22 @@ test "a half-written card in another tab isn't left on the sample's open desk" {
   for label in ["Back room", "Erase the shop", "Replace"] { first.click(label) }
 
   expect second.is_visible("Start your own shop") and not tells(second, ["Gus 1"])
+}
+
+test "a stack in another tab, and its answers, aren't left on the sample's open desk" {
+  (first, second) = (open_shop(locked_books()), open_tab("/"))
+  unlock(second)
+  preview_stack(second, "Ivy Roe | Kim\nI. Roe | Kim")
+  second.click("Someone else")
+  expect tells(second, ["Roe"])
+  second.click("Lock the desk")
+  unlock(first)
+  for label in ["Back room", "Erase the shop", "Replace"] { first.click(label) }
+
+  second.click("Paste a stack")
+  expect second.value("A stack of cards") == "" and not tells(second, ["Roe"])
+  preview_stack(second, "Ivy Roe | Kim\nI. Roe | Kim")
+  expect second.is_visible("1 to answer")
 }
 
 test "a customer can't tell that every regular loves the same two books" {

@@ -38,7 +38,9 @@ pub fn put_book(book: Book) -> BookId? { try change(it => it.put_book(book)) }
 
 pub fn remove_book(id: BookId) { _ = change(it => it.remove_book(id)) }
 
-pub fn put_stack(seen: Shop, stack: Stack) -> Bool { change(it => it.put_stack(seen, stack)) else false }
+pub fn put_stack(seen: Shop, stack: Stack) -> Bool {
+  change(it => it.put_stack(seen, stack)) else false
+}
 
 // Returns false if the saved shop has changed since that stack was filed.
 pub fn take_back(filing: Filing) -> Bool {

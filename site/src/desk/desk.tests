@@ -30,7 +30,9 @@ test "the browser asks before losing a card that's half written, or that it coul
 
 // The rest are a question or a code, which mustn't wait for whoever comes to the desk next.
 fn written_jobs() -> List<Job> {
-  Job.all.filter(it => it is not (:card_removal | :book_removal | :new_code | :restore | :erase))
+  Job.all.filter(
+    it => it is not (:card_removal | :stack_removal | :book_removal | :new_code | :restore | :erase)
+  )
 }
 
 test "any writing that the lock interrupts can be finished, and saves just the same" {

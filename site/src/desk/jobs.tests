@@ -4,7 +4,7 @@ import ../rules/backups
 import ../rules/fixtures { card, shop_of }
 import ../rules/shops { Shop }
 import ../small_shop { pick }
-import ./clerk { choose_file }
+import ./clerk { choose_file, file_stack, preview_stack }
 
 pub fn tiny_shop() -> Shop {
   shop_of("Tiny", ["Emma", "Dune", "Typo"], [card("Gus", [1, 2])], code: "4321")
@@ -16,6 +16,8 @@ pub table Job      | last_button: Str {
   correction       | "File the card"
   correction_title | "Save the book"
   card_removal     | "Remove"
+  new_stack        | "File the stack"
+  stack_removal    | "Take it back"
   new_book         | "Save the book"
   book_correction  | "Save the book"
   book_removal     | "Remove"
@@ -39,6 +41,11 @@ pub fn begin(tab: BrowserTab, job: Job) {
     :correction => tab.click("Remove: Emma")
     :correction_title => pick(tab, css("dialog input[aria-label=Loved]"), "Kim")
     :card_removal => tab.click("Remove Gus's card")
+    :new_stack => preview_stack(tab, "Ivy | Emma\n| Beloved")
+    :stack_removal => {
+      file_stack(tab, "Ivy | Beloved")
+      tab.click("Take back the stack")
+    }
     :new_book => tab.click("Add a book")
     :book_correction => tab.click("Correct Emma")
     :book_removal => tab.click("Remove Typo")
@@ -55,7 +62,11 @@ pub fn begin(tab: BrowserTab, job: Job) {
 
 // Presses the job's last button, if it's still there.
 pub fn finish(tab: BrowserTab, job: Job) {
-  button = css(if job == :new_card { "button" } else { "dialog button" }, text: job.last_button)
+  if job == :new_stack and tab.is_visible("Preview the stack") { tab.click("Preview the stack") }
+  button = css(
+    if job is :new_card | :new_stack { "button" } else { "dialog button" },
+    text: job.last_button,
+  )
   if tab.count(button) > 0 { tab.click(button) }
 }
 

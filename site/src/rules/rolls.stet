@@ -48,7 +48,9 @@ pub fn Roll.add_like(edit self, subject: Name, line: Int, like: [Int], answers: 
 
   reply: Reply = if same is some(at) {
     :chosen(places.find(@stands_for(at)) else panic("each like entry has a place"))
-  } else if choices.all(it => is_ruled_out(answers, subject, it) or is_ruled_out(answers, it, subject)) {
+  } else if choices.all(
+    it => is_ruled_out(answers, subject, it) or is_ruled_out(answers, it, subject)
+  ) {
     :different
   } else {
     :open

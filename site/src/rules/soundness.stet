@@ -67,7 +67,9 @@ pub fn passes_inspection(shop: Shop) -> Bool {
 pub fn fits(stack: Stack, shop: Shop) -> Bool {
   if not shop.has_room_for(stack) { return false }
   known = Set.of((shop.books + stack.books).map(book => book.id))
-  (every i, book in stack.books { Int(book.id) == shop.last_id + 1 + i and not book.title.is_blank() })
+  (every i, book in stack.books {
+    Int(book.id) == shop.last_id + 1 + i and not book.title.is_blank()
+  })
     and every i, card in stack.cards {
       card.id == shop.last_id + stack.books.size + 1 + i and inspect_card(card, known)
     }

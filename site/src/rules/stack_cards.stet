@@ -45,7 +45,9 @@ pub fn cards_to_file(box: [Card], written: [Card], last_id: Int) -> List<Card> {
   var cards = List<Card>()
   for at, reader in readers {
     invariant every card in cards {
-      readers[..at].has(card.reader) and sums_up(card, written) and not says_it_all(box, written, name_key(card.reader))
+      readers[..at].has(card.reader)
+        and sums_up(card, written)
+        and not says_it_all(box, written, name_key(card.reader))
     }
 
     invariant every name in readers[..at] {
@@ -67,10 +69,16 @@ pub fn cards_to_file(box: [Card], written: [Card], last_id: Int) -> List<Card> {
 
 fn card_of(taste: Taste, reader: Str, id: Int) -> Card {
   claim result.reader == reader and every book: BookId {
-    result.loved.has(book) == taste.loved.has(book) and result.gave_up.has(book) == taste.abandoned(book)
+    result.loved.has(book) == taste.loved.has(book)
+      and result.gave_up.has(book) == taste.abandoned(book)
   }
 
-  Card { id, reader, loved: taste.loved.keys(), gave_up: taste.gave_up.difference(taste.loved).keys() }
+  Card {
+    id,
+    reader,
+    loved: taste.loved.keys(),
+    gave_up: taste.gave_up.difference(taste.loved).keys(),
+  }
 }
 
 fn is_said(card: Card, taste: Taste) -> Bool {
@@ -79,7 +87,13 @@ fn is_said(card: Card, taste: Taste) -> Bool {
 
 // The harm to rule out is a box that fills with repeats. `now` is any box that has the old cards
 // and the stack's.
-pub proof fn the_same_lines_are_never_filed_twice(box: [Card], written: [Card], now: [Card], last_id: Int, next_id: Int) {
+pub proof fn the_same_lines_are_never_filed_twice(
+  box: [Card],
+  written: [Card],
+  now: [Card],
+  last_id: Int,
+  next_id: Int,
+) {
   require every card in box { now.has(card) }
   require every card in cards_to_file(box, written, last_id) { now.has(card) }
 
