@@ -41,7 +41,7 @@ text {
 .star:hover text { fill: white; }
 .lit .dot { stroke: #fff3d6; stroke-width: 2; }
 .lit text { fill: var(--gilt); font-weight: 700; }
-.rejected { opacity: 0.35; pointer-events: none; }
+.rejected { opacity: 0.35; }
 .rejected text { text-decoration: line-through; stroke: none; }
 
 .tally { fill: var(--gilt); pointer-events: none; }

@@ -5,8 +5,15 @@ import ../display
 import ../rules/books { Book, BookId, Shelf }
 import ../rules/steps { Step }
 import ./customer
+import ./rejecting { is_wanted }
 
 pub view ShopMap(hint: Str, route: [Step] = [], lit: [BookId] = [], on.pick: BookId) {
+  action choose(book: Book) {
+    restart if running
+
+    if await is_wanted(book) { await on.pick(book.id) }
+  }
+
   chart = display.chart
 
   <section class="map">
@@ -23,7 +30,7 @@ pub view ShopMap(hint: Str, route: [Step] = [], lit: [BookId] = [], on.pick: Boo
         for i, road in chart.roads key i { <Road step={road} is_taken={false}/> }
         for step in route { <Road step={step} is_taken={true}/> }
         for book in display.catalog {
-          <Star book={book} is_lit={lit.has(book.id)} on.pick={on.pick(book.id)}/>
+          <Star book={book} is_lit={lit.has(book.id)} on.pick={choose(book)}/>
         }
         for step in route { <Tally step={step}/> }
       </svg>

@@ -1,9 +1,9 @@
-import test_tabs { BrowserTab, css }
-import ../small_shop { open_shop, small_books }
+import test_tabs { BrowserTab, css, open_tab }
+import ../small_shop { open_shop, pick, small_books }
 
 with test_tabs
 
-fn dot(title: Str) -> Text { css("[data-title={title}] .dot") }
+fn dot(title: Str) -> Text { css("[data-title='{title}'] .dot") }
 
 // Whether the gold lines run from each of these books' dots to the next one's.
 fn draws_route(tab: BrowserTab, titles: [Str]) -> Bool {
@@ -30,4 +30,38 @@ test "the map starts a trail, follows it, and plans a path to a far-off book" {
   expect tab.is_visible("2 stepping stones will get you there.")
   expect draws_route(tab, ["Emma", "Rebecca", "Dubliners", "Ulysses"])
   expect tab.texts(css(".tally")) == ["6", "5", "4"]
+}
+
+test "pressing a rejected book asks, and steps on to it if it's brought back" {
+  set_time_limit(120s)
+  tab = open_tab("/")
+  tab.resize(each(1280, 390), 800)
+  pick(tab, "A book you love", "pride and prejudice")
+  tab.click("Not for me: Jane Eyre")
+  before = tab.stored(:local, "visit")
+  tab.click(dot("Jane Eyre"))
+  expect tab.is_visible("You said that Jane Eyre isn't for you. Bring it back?")
+  tab.click("Cancel")
+  expect tab.stored(:local, "visit") == before and tab.texts(css(".pile s")) == ["Jane Eyre"]
+
+  for target in [dot("Jane Eyre"), "Bring it back"] { tab.click(target) }
+
+  expect tab.texts(css(".trail .name")) == ["Pride and Prejudice", "Jane Eyre"]
+  expect tab.count(css(".pile")) == 0
+}
+
+test "a book that's brought back on the other maps starts a trail, or ends a path" {
+  (screen, place) = each(("New trail", "h1"), ("Stepping stones", ".far h2"))
+  tab = open_shop(small_books())
+  for target in [
+    "Start from Emma",
+    "Not for me: Rebecca",
+    screen,
+    dot("Rebecca"),
+    "Bring it back",
+  ] {
+    tab.click(target)
+  }
+
+  expect tab.texts(css(place)) == ["Rebecca"]
 }

@@ -1,10 +1,9 @@
 // A field that finds a book by its title or its author.
 import widgets/combobox { Combobox }
-import widgets/dialog
 import ../display
 import ../rules/books { Book, BookId }
 import ../rules/browsing
-import ./customer
+import ./rejecting { is_wanted }
 
 const most_matches = 40
 
@@ -12,18 +11,11 @@ pub view BookPicker(label: Str, placeholder: Str, on.pick: BookId) {
   var typed = ""
   live found = browsing.search(display.catalog, @typed)
 
-  // A search is the only place where a rejected book is still offered.
   action choose(book: Book) {
     restart if running
 
     @typed = ""
-    if customer.visit.rejected.has(book.id) {
-      question = "You said that {book.title} isn't for you. Bring it back?"
-      if not await dialog.confirm(question, accept: "Bring it back") { return }
-      customer.make(:reconsider(book.id))
-    }
-
-    await on.pick(book.id)
+    if await is_wanted(book) { await on.pick(book.id) }
   }
 
   <Combobox

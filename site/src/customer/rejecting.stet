@@ -1,5 +1,6 @@
 // Saying no to a book, and taking that back.
 import icons { Icon }
+import widgets/dialog
 import widgets/toasts
 import ../display
 import ../rules/books { Book }
@@ -15,6 +16,15 @@ pub view RejectButton(book: Book, children: view(), ...button) {
 fn reject(book: Book) {
   if customer.trail.has(book.id) { toasts.show("Your trail now ends before {book.title}.") }
   customer.make(:reject(book.id))
+}
+
+// A search and the map still show a rejected book, and ask before it's chosen there.
+pub fn is_wanted(book: Book) -> Bool {
+  if not customer.visit.rejected.has(book.id) { return true }
+  question = "You said that {book.title} isn't for you. Bring it back?"
+  if not await dialog.confirm(question, accept: "Bring it back") { return false }
+  customer.make(:reconsider(book.id))
+  true
 }
 
 pub view RejectedPile() {
