@@ -33,7 +33,7 @@ text {
   stroke-width: 4;
   stroke-linejoin: round;
   paint-order: stroke;
-  font: 12.5px var(--font-heading);
+  font-family: var(--font-heading);
   text-anchor: middle;
 }
 
@@ -44,6 +44,7 @@ text {
 .rejected { opacity: 0.35; }
 .rejected text { text-decoration: line-through; stroke: none; }
 
+.tie { stroke: var(--gilt); stroke-width: 1.2; }
 .tally { fill: var(--gilt); pointer-events: none; }
 .tally text { fill: var(--night); stroke: none; font: 700 10px var(--font-sans); }
 

@@ -1,13 +1,18 @@
 // The whole shop as a night sky, with the customer's way through it picked out.
 import extra/zoomable { Zoomable }
-import unicode/wrapping
 import ../display
 import ../rules/books { Book, BookId, Shelf }
+import ../rules/charts { Point }
+import ../rules/lettering { Lettering }
 import ../rules/steps { Step }
+import ../rules/tallies { Tally }
+import ../rules/titles { Title, halo_radius }
 import ./customer
 import ./rejecting { is_wanted }
 
 pub view ShopMap(hint: Str, route: [Step] = [], lit: [BookId] = [], on.pick: BookId) {
+  live writing = Lettering(display.chart, display.catalog, lit, route)
+
   action choose(book: Book) {
     restart if running
 
@@ -29,10 +34,16 @@ pub view ShopMap(hint: Str, route: [Step] = [], lit: [BookId] = [], on.pick: Boo
       >
         for i, road in chart.roads key i { <Road step={road} is_taken={false}/> }
         for step in route { <Road step={step} is_taken={true}/> }
+        for i, tally in @writing.tallies key i { <Tie from={tally.foot} to={tally.center}/> }
         for book in display.catalog {
-          <Star book={book} is_lit={lit.has(book.id)} on.pick={choose(book)}/>
+          <Star
+            book={book}
+            title={@writing.titles.get(book.id)}
+            is_lit={lit.has(book.id)}
+            on.pick={choose(book)}
+          />
         }
-        for step in route { <Tally step={step}/> }
+        for i, tally in @writing.tallies key i { <Count tally={tally}/> }
       </svg>
     </Zoomable>
     <ul class="legend">
@@ -52,21 +63,20 @@ view Road(step: Step, is_taken: Bool) {
   </g>
 }
 
-view Tally(step: Step) {
-  from = display.chart.places.get(step.from) else return
-  to = display.chart.places.get(step.to) else return
-  (x, y) = ((from.x + to.x) / 2.0, (from.y + to.y) / 2.0)
+view Tie(from: Point, to: Point) {
+  <line class="tie" x1={from.x} y1={from.y} x2={to.x} y2={to.y}/>
+}
 
+view Count(tally: Tally) {
   <g class="tally">
-    <circle cx={x} cy={y} r="9"/>
-    <text x={x} y={y + 3.6}>"{step.link.readers}"</text>
+    <circle cx={tally.center.x} cy={tally.center.y} r={tally.radius}/>
+    <text x={tally.center.x} y={tally.center.y + 3.6}>"{tally.readers}"</text>
   </g>
 }
 
 // A star is a shortcut for the pointer. From the keyboard, the search fields reach the same books.
-view Star(book: Book, is_lit: Bool, on.pick) {
+view Star(book: Book, title: Title?, is_lit: Bool, on.pick) {
   place = display.chart.places.get(book.id) else return
-  lines = wrapping.at_spaces(book.title, 20.0, word => F64(word.char_count()))
 
   <g
     class="star cloth-{book.shelf.name}"
@@ -76,13 +86,12 @@ view Star(book: Book, is_lit: Bool, on.pick) {
     data-title={book.title}
     on.click={on.pick()}
   >
-    <circle class="halo" cx={place.x} cy={place.y} r="13"/>
+    <circle class="halo" cx={place.x} cy={place.y} r={halo_radius}/>
     <circle class="dot" cx={place.x} cy={place.y} r={if is_lit { 7 } else { 5 }}/>
-    for i, line in lines[..min(lines.size, 2)] key i {
-      <text x={place.x} y={place.y + 20.0 + 13.0 * F64(i)}>
-        {line}
-        if i == 1 and lines.size > 2 { "…" }
-      </text>
+    if title is some(it) {
+      for i, line in it.lines key i {
+        <text x={it.line_at(i).x} y={it.line_at(i).y} font-size={it.size}>{line}</text>
+      }
     }
   </g>
 }

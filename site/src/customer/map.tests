@@ -65,3 +65,21 @@ test "a book that's brought back on the other maps starts a trail, or ends a pat
 
   expect tab.texts(css(place)) == ["Rebecca"]
 }
+
+fn open_path_to_ulysses(width: Int) -> BrowserTab {
+  tab = open_tab("/")
+  tab.resize(width, 800)
+  tab.click("Stepping stones")
+  pick(tab, "From a book you know", "pride and prejudice")
+  pick(tab, "To a book you mean to read", "ulysses")
+  tab
+}
+
+test "no count on the map touches a title or a dot" {
+  set_time_limit(120s)
+  tab = open_path_to_ulysses(each(1280, 390))
+  expect tab.texts(css(".tally")) == ["10", "6", "9", "9"]
+  others = tab.bounding_boxes(css(".star text, .star circle"))
+  expect others.size > 2 * 68
+  for count in tab.bounding_boxes(css(".tally")) { expect not others.any(it => it.overlaps(count)) }
+}

@@ -91,6 +91,6 @@ fn tension(cells: [Point], ties: [List<Tie>], book: Int) -> F64 {
   total
 }
 
-fn distance(a: Point, b: Point) -> F64 {
+pub fn distance(a: Point, b: Point) -> F64 {
   ((a.x - b.x) * (a.x - b.x) + (a.y - b.y) * (a.y - b.y)).sqrt()
 }
