@@ -50,6 +50,7 @@
   text-underline-offset: 3px;
 }
 
+/* customer/map.stet works out the map's width in the same way. */
 main { width: min(var(--page-width), 100% - 2rem); margin: 0 auto; padding: 1.5rem 0 2rem; }
 
 .nothing-linked {

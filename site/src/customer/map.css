@@ -30,7 +30,7 @@ header p, .legend { color: #aebfb4; font-size: 0.9rem; }
 text {
   fill: #cfd3c2;
   stroke: var(--night);
-  stroke-width: 4;
+  stroke-width: 0.32em;
   stroke-linejoin: round;
   paint-order: stroke;
   font-family: var(--font-heading);
@@ -44,7 +44,7 @@ text {
 .rejected { opacity: 0.35; }
 .rejected text { text-decoration: line-through; stroke: none; }
 
-.tie { stroke: var(--gilt); stroke-width: 1.2; }
+.tie { stroke: #fff3d6; }
 .tally { fill: var(--gilt); pointer-events: none; }
 .tally text { fill: var(--night); stroke: none; font: 700 10px var(--font-sans); }
 
@@ -61,7 +61,9 @@ text {
 .legend li { margin: 0; }
 .legend li::before { content: "● " / ""; color: oklch(0.76 0.13 var(--hue)); }
 
-/* On a phone, the zoom buttons would cover a corner of the map. */
+/* On a phone, or in a large shop, the zoom buttons would cover a corner of the map. */
+.sky.crowded { margin-bottom: 2.75rem; }
+
 @media (width < 48rem) {
   .sky { margin-bottom: 2.75rem; }
 }

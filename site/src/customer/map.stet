@@ -1,17 +1,36 @@
 // The whole shop as a night sky, with the customer's way through it picked out.
-import extra/zoomable { Zoomable }
+import extra/zoomable { Zoom, Zoomable }
 import ../display
 import ../rules/books { Book, BookId, Shelf }
 import ../rules/charts { Point }
-import ../rules/lettering { Lettering }
+import ../rules/lettering { Lettering, scale_for }
 import ../rules/steps { Step }
 import ../rules/tallies { Tally }
 import ../rules/titles { Title, halo_radius }
 import ./customer
 import ./rejecting { is_wanted }
 
+var window_width = Window.size().0
+
+task follow_the_window {
+  loop {
+    await Window.wait_for(["resize"])
+    @window_width = Window.size().0
+  }
+}
+
+// This is the width that app.css gives <main>. Measuring the map would move every test to Chromium.
+live map_pixels = F64(min(@window_width - 32, 1184))
+
 pub view ShopMap(hint: Str, route: [Step] = [], lit: [BookId] = [], on.pick: BookId) {
-  live writing = Lettering(display.chart, display.catalog, lit, route)
+  var zoom = Zoom()
+  live usual = Lettering(display.chart, display.catalog, lit, route)
+  live scale = scale_for(display.chart, @map_pixels * @zoom.scale)
+  live writing = @usual.enlarged(display.chart, lit, @scale)
+
+  // These don't follow the zoom, or the frame would change shape under the customer's fingers.
+  live first_scale = scale_for(display.chart, @map_pixels)
+  live height = @usual.enlarged(display.chart, lit, @first_scale).height
 
   action choose(book: Book) {
     restart if running
@@ -25,17 +44,25 @@ pub view ShopMap(hint: Str, route: [Step] = [], lit: [BookId] = [], on.pick: Boo
     <header>
       <h2>"The whole shop"</h2><p>{hint} <span class="narrow-only">" Pinch to zoom in."</span></p>
     </header>
-    <Zoomable label="Map of the shop">
+    <Zoomable label="Map of the shop" zoom={edit @zoom}>
       <svg
         class="sky"
-        viewBox="0 0 {chart.width} {chart.height}"
+        class.crowded={@first_scale > 1.0}
+        viewBox="0 0 {chart.width} {max(@height, @writing.height)}"
         role="img"
         aria-label="{chart.places.size} books, each joined to its closest neighbors"
       >
         for i, road in chart.roads key i { <Road step={road} is_taken={false}/> }
         for step in route { <Road step={step} is_taken={true}/> }
-        for i, tally in @writing.tallies key i { <Tie from={tally.foot} to={tally.center}/> }
-        for book in display.catalog {
+        for i, tally in @writing.tallies key i {
+          <Tie from={tally.foot} to={tally.center} stroke-width="1.2"/>
+        }
+        for i, (dot, title) in @writing.leaders key i {
+          <Tie from={dot} to={title} stroke-width={0.8 * @scale} stroke-dasharray={1.6 * @scale}/>
+        }
+
+        // The lit ones come last, so that nothing is drawn over their titles.
+        for book in display.catalog.sorted_by(it => lit.has(it.id)) {
           <Star
             book={book}
             title={@writing.titles.get(book.id)}
@@ -63,8 +90,8 @@ view Road(step: Step, is_taken: Bool) {
   </g>
 }
 
-view Tie(from: Point, to: Point) {
-  <line class="tie" x1={from.x} y1={from.y} x2={to.x} y2={to.y}/>
+view Tie(from: Point, to: Point, ...line) {
+  <line class="tie" x1={from.x} y1={from.y} x2={to.x} y2={to.y} .../>
 }
 
 view Count(tally: Tally) {

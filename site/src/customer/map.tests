@@ -1,4 +1,5 @@
-import test_tabs { BrowserTab, css, open_tab }
+import test_tabs { BrowserTab, css, open_tab, wait }
+import ../rules/fixtures { club, shop_of }
 import ../small_shop { open_shop, pick, small_books }
 
 with test_tabs
@@ -82,4 +83,62 @@ test "no count on the map touches a title or a dot" {
   others = tab.bounding_boxes(css(".star text, .star circle"))
   expect others.size > 2 * 68
   for count in tab.bounding_boxes(css(".tally")) { expect not others.any(it => it.overlaps(count)) }
+}
+
+// In pixels on the screen, where the map is scaled to fit its frame.
+fn size_of(tab: BrowserTab, title: Str) -> F64 {
+  size = tab.attribute(css("[data-title='{title}'] text:first-of-type"), "font-size") else ""
+  view_box = tab.attribute(css(".sky"), "viewBox") else ""
+  units = view_box.words().list()[2].to_float() else panic("no width")
+  (size.to_float() else panic("no size")) * tab.bounding_box(css(".sky")).width / units
+}
+
+fn expect_readable(tab: BrowserTab, titles: [Text]) {
+  sky = tab.bounding_box(css(".sky"))
+  for title in titles {
+    expect 11.0 <= size_of(tab, title) < 14.0
+    others = tab.bounding_boxes(css(".star:not([data-title='{title}']) text, .tally"))
+    for line in tab.bounding_boxes(css("[data-title='{title}'] text")) {
+      expect line.height >= 11.0 and not others.any(it => it.overlaps(line))
+      expect sky.x <= line.x and line.x + line.width <= sky.x + sky.width
+      expect sky.y <= line.y and line.y + line.height <= sky.y + sky.height
+    }
+  }
+}
+
+test "a path's titles can be read on any screen, and give way to the others as the map zooms in" {
+  set_time_limit(120s)
+  tab = open_path_to_ulysses(390)
+  titles = tab.texts(css(".place h2"))
+  expect titles.size == 5
+  for width in [390, 1600, 1000, 340] {
+    tab.resize(width, 800)
+    expect_readable(tab, titles)
+  }
+
+  expect tab.count(css(".star:has(text)")) < 68
+  for _ in 0..2 {
+    tab.click("Zoom in")
+    wait(1s)
+  }
+
+  expect tab.count(css(".star:has(text)")) == 68 and size_of(tab, "Ulysses") < 14.0
+}
+
+test "a trail's titles can be read among 300 books" {
+  set_time_limit(120s)
+  titles = List.filled_by(300, i => "The Long Tale Number {i + 1}")
+  cards = List.filled_by(299, i => club("Club {i} no.", 3, [i + 1, i + 2])).flat_map(it => it)
+  tab = open_shop(shop_of("Shop", titles, cards))
+  pick(tab, "A book you love", titles[149])
+  for title in titles[150..156] {
+    wait(1s)
+    tab.click("Go on to {title}")
+  }
+
+  for width in [1280, 390] {
+    tab.resize(width, 800)
+    expect_readable(tab, titles[149..156])
+    expect not tab.bounding_box("Zoom in").overlaps(tab.bounding_box(css(".sky")))
+  }
 }

@@ -1,3 +1,4 @@
+import random
 import ../sample/sample
 import ./charts { Point, distance }
 import ./links { Links }
@@ -33,4 +34,35 @@ test "a count keeps to the middle of its road if that's clear, and is still show
 
   twice = place_tallies(chart, route + route, [])
   expect not twice[0].area().touches(twice[1].area())
+}
+
+test "on any screen, the titles of any trail are readable, on the map and clear of each other" {
+  chart = chart_of_sample()
+  pixels = each(288.0, 358.0, 736.0, 1100.0, 1184.0)
+  var rng = random.new(1)
+  for length in 1..40 {
+    var trail: List<BookId> = [sample.shop.books[rng.below(sample.shop.books.size)].id]
+    while trail.size < length {
+      trail.push(
+        rng.choice(web.neighbors(trail[trail.size - 1]).filter(it => not trail.has(it))) else break
+      )
+    }
+
+    lettering = Lettering(chart, sample.shop.books, trail, steps_along(web, trail))
+      .enlarged(chart, trail, scale_for(chart, pixels))
+    for id in trail {
+      (size, area) = (lettering.titles[id].size, lettering.titles[id].area)
+      expect size * pixels / chart.width >= 12.0
+      expect area.left >= 0.0 and area.right() < chart.width + 0.01
+      expect area.top >= 0.0 and area.bottom() <= lettering.height
+      expect not trail.any(it => it != id and lettering.titles[it].area.touches(area))
+      expect not lettering.tallies.any(it => it.area().touches(area))
+      expect not trail.any(it => Area.around(chart.places[it], 7.0).touches(area))
+    }
+  }
+}
+
+test "a title with no spaces is cut short to fit a phone" {
+  title = Title("W".repeat(80), Point { x: 0.0, y: 0.0 }, true)
+  expect title.lines == ["W".repeat(20) + "…"]
 }

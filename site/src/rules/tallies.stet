@@ -20,7 +20,7 @@ pub fn place_tallies(chart: Chart, route: [Step], taken: [Area]) -> List<Tally> 
     from = chart.places.get(step.from) else continue
     to = chart.places.get(step.to) else continue
     in_the_way = taken + tallies.map(it => it.area())
-    spots = spots_for(step.link.readers, from, to).filter(it => is_on(chart, it.area()))
+    spots = spots_for(step.link.readers, from, to).filter(it => it.area().is_on(chart))
     tallies.push(
       spots.first_where(spot => not in_the_way.any(it => it.touches(spot.area())))
         else spots.min_by(spot => in_the_way.sum(it => it.overlap(spot.area())))
@@ -29,13 +29,6 @@ pub fn place_tallies(chart: Chart, route: [Step], taken: [Area]) -> List<Tally> 
   }
 
   tallies
-}
-
-fn is_on(chart: Chart, area: Area) -> Bool {
-  area.left >= 0.0
-    and area.top >= 0.0
-    and area.right() <= chart.width
-    and area.bottom() <= chart.height
 }
 
 // The best comes first. That's on the road rather than beside it, and then near its middle.
