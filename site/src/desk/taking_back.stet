@@ -47,7 +47,7 @@ view Offer(filing: Filing) {
     @is_asking = false
   }
 
-  <div class="row last-stack">
+  <div class="row">
     <p>"The last stack added {@cards} and {@titles}."</p>
     <button class="small" on.click={@is_asking = true}>"Take back the stack"</button>
   </div>
