@@ -108,3 +108,17 @@ test "the Tab key moves on to a line's next cell" {
   tab.paste("A stack of cards", "Kim")
   expect tab.value("A stack of cards") == "Bo\tKim"
 }
+
+test "the last of many mistakes, or of many new books, can be reached" {
+  set_time_limit(120s)
+  tab = open_jo_lees_desk()
+  preview_stack(tab, "Bo\n".repeat(500))
+  expect tab.is_visible("500 mistakes")
+  for _ in 0..3 { tab.scroll_by(css(".mistakes"), 0.0, 20_000.0) }
+
+  expect tab.texts(css(".mistakes li")).has("Line 500: It has no title.")
+  preview_stack(tab, members_stack(23))
+  expect figures(tab)[4] == "30" and not tab.texts(css(".outcome td")).has("Title 9")
+  tab.click("Next page")
+  expect tab.texts(css(".outcome td")).has("Title 9")
+}
