@@ -1,8 +1,9 @@
 // All that the bookseller has entered, and the changes that they can make to it.
 import json { Json }
 import ./books { Book, BookId }
+import ./merges { Merge, is_merged }
 import ./names { are_alike, name_key, title_key }
-import ./regulars { Card, has_reader, has_signed, readers_of }
+import ./regulars { Card, has_given_up, has_loved, has_reader, has_signed, readers_of }
 import ./soundness { fits, is_sound, is_sound_list, is_stocked, passes_inspection, reuses_no_id }
 
 // No book or card has this id, so it marks one that hasn't been saved yet.
@@ -277,6 +278,49 @@ pub fn Shop.remove_book(edit self, id: BookId) {
 
   if @cards.any(card => card.loved.has(id) or card.gave_up.has(id)) { return }
   @books.retain(book => book.id != id)
+}
+
+// Makes one book of two entries. Returns false unless this is just the shop that the bookseller saw
+// when they were asked, and it has both.
+pub fn Shop.merge_books(edit self, seen: Shop, merge: Merge) -> Bool {
+  spec gone = merge.gone
+  spec kept = merge.kept
+  claim result
+    == (old self == seen
+      and gone != kept
+      and is_stocked(gone, old @books)
+      and is_stocked(kept, old @books))
+  claim result or identical(self, old self)
+  claim identical(self, Shop { ..old self, books: @books, cards: @cards })
+  claim if result { @books == (old @books).filter(book => book.id != gone) }
+  claim @cards.size == old @cards.size
+  claim if result {
+    every i, was in old @cards { is_merged(was, @cards[i], merge) }
+  }
+
+  // The kept book loses none of either entry's readers, and gains nobody else.
+  claim if result {
+    every reader: Text {
+      has_loved(@cards, reader, kept)
+        == (has_loved(old @cards, reader, gone) or has_loved(old @cards, reader, kept))
+    }
+  }
+
+  // Nobody's word on any other book is lost or made up.
+  claim every reader: Text {
+    every other: BookId {
+      other == gone
+        or other == kept
+        or (has_loved(@cards, reader, other) == has_loved(old @cards, reader, other)
+          and has_given_up(@cards, reader, other) == has_given_up(old @cards, reader, other))
+    }
+  }
+
+  if self != seen or merge.gone == merge.kept { return false }
+  if @book(merge.gone) is none or @book(merge.kept) is none { return false }
+  @cards = @cards.map(card => merge.applied_to(card))
+  @books.retain(book => book.id != merge.gone)
+  true
 }
 
 // Books and cards to add together. Their ids run on from the shop's last, the books' first.
