@@ -2,6 +2,7 @@
 import page
 import storage
 import ./rules/books { Book, BookId }
+import ./rules/merges { Merge }
 import ./rules/regulars { Card }
 import ./rules/shops { Filing, Shop, Stack }
 import ./sample/sample
@@ -37,6 +38,10 @@ pub fn remove_card(id: Int) { _ = change(it => it.remove_card(id)) }
 pub fn put_book(book: Book) -> BookId? { try change(it => it.put_book(book)) }
 
 pub fn remove_book(id: BookId) { _ = change(it => it.remove_book(id)) }
+
+pub fn merge_books(seen: Shop, merge: Merge) -> Bool {
+  change(it => it.merge_books(seen, merge)) else false
+}
 
 pub fn put_stack(seen: Shop, stack: Stack) -> Bool {
   change(it => it.put_stack(seen, stack)) else false

@@ -1,4 +1,5 @@
 .book-dialog { width: 34rem; }
+.merge { margin-inline-end: auto; }
 
 .beside-cover {
   display: grid;

@@ -7,6 +7,7 @@ import ../rules/books { Book, BookId, Shelf }
 import ../rules/emblems { Emblem }
 import ../rules/shops { unsaved }
 import ../store
+import ./merging { MergeDialog }
 
 pub fn new_book(title: Str) -> Book {
   Book { id: BookId(unsaved), title, author: "", shelf: :other }
@@ -14,6 +15,7 @@ pub fn new_book(title: Str) -> Book {
 
 pub view BookDialog(edit draft: Book, on.saved: BookId, on.close) {
   var has_tried = false
+  var is_merging = false
   live tidy = Book { ..@draft, title: @draft.title.trim(), author: @draft.author.trim() }
   live problem = store.shop.book_problem(@tidy)
   live heading = if @draft.id == BookId(unsaved) { "A new book" } else { "Correct a book" }
@@ -48,11 +50,19 @@ pub view BookDialog(edit draft: Book, on.saved: BookId, on.close) {
         <p class="danger" role="alert">{problem.message}</p>
       }
       <footer>
+        if store.shop.book(@draft.id) is not none {
+          <button type="button" class="merge" on.click={@is_merging = true}>
+            "Merge into another book"
+          </button>
+        }
         <button type="button" on.click={on.close()}>"Cancel"</button>
         <button class="primary">"Save the book"</button>
       </footer>
     </form>
   </dialog.AlertDialog>
+  if @is_merging {
+    <MergeDialog gone={@draft.id} on.merged={on.close()} on.close={@is_merging = false}/>
+  }
 }
 
 view EmblemPicker(edit chosen: Emblem) {

@@ -1,5 +1,5 @@
 // What the desk's tests do again and again.
-import test_tabs { BrowserTab, css }
+import test_tabs { BrowserTab, css, role }
 import ../rules/fixtures { jo_lees_shop }
 import ../small_shop { open_shop, pick, small_books }
 
@@ -59,6 +59,25 @@ pub fn choose_file(tab: BrowserTab, text: Str) {
 
 // The cards, the readers, the linked books and the links.
 pub fn totals(tab: BrowserTab) -> List<Text> { tab.texts(css(".stats dd")) }
+
+// A book's author, shelf, fans, readers who gave up, and links.
+pub fn row_of(tab: BrowserTab, title: Str) -> List<Text> {
+  copy tab.texts(css("tr:has([aria-label='Correct {title}']) > *"))[1..6]
+}
+
+// Goes as far as the list of entries to keep.
+pub fn begin_merge(tab: BrowserTab, gone: Str) {
+  tab.click(role(:tab, "Books"))
+  tab.type(css("input[type=search]"), gone)
+  tab.click("Correct {gone}")
+  tab.click("Merge into another book")
+}
+
+// Goes as far as the question.
+pub fn ask_to_merge(tab: BrowserTab, gone: Str, kept: Str) {
+  begin_merge(tab, gone)
+  pick(tab, "The entry to keep", kept)
+}
 
 pub fn found_shop(tab: BrowserTab) {
   tab.click("Start your own shop")

@@ -1,13 +1,8 @@
-import test_tabs { BrowserTab, css, role }
+import test_tabs { css, role }
 import ../small_shop { pick }
-import ./clerk { open_desk, totals }
+import ./clerk { open_desk, row_of, totals }
 
 with test_tabs
-
-// A book's author, shelf, fans, readers who gave up, and links.
-fn row_of(tab: BrowserTab, title: Str) -> List<Text> {
-  copy tab.texts(css("tr:has([aria-label='Correct {title}']) > *"))[1..6]
-}
 
 test "the list of books counts readers and not cards" {
   tab = open_desk()
