@@ -5,6 +5,7 @@ import ../parts/cover { Cover }
 import ../parts/drawings { drawing_of }
 import ../rules/books { Book, BookId, Shelf }
 import ../rules/emblems { Emblem }
+import ../rules/merges { Merge }
 import ../rules/shops { unsaved }
 import ../store
 import ./merging { MergeDialog }
@@ -13,7 +14,7 @@ pub fn new_book(title: Str) -> Book {
   Book { id: BookId(unsaved), title, author: "", shelf: :other }
 }
 
-pub view BookDialog(edit draft: Book, on.saved: BookId, on.close) {
+pub view BookDialog(edit draft: Book, on.saved: BookId, on.merged: Merge, on.close) {
   var has_tried = false
   var is_merging = false
   live tidy = Book { ..@draft, title: @draft.title.trim(), author: @draft.author.trim() }
@@ -61,7 +62,14 @@ pub view BookDialog(edit draft: Book, on.saved: BookId, on.close) {
     </form>
   </dialog.AlertDialog>
   if @is_merging {
-    <MergeDialog gone={@draft.id} on.merged={on.close()} on.close={@is_merging = false}/>
+    <MergeDialog
+      gone={@draft.id}
+      on.merged={
+        on.merged(value)
+        on.close()
+      }
+      on.close={@is_merging = false}
+    />
   }
 }
 

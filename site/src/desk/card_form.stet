@@ -54,6 +54,7 @@ view CardForm(heading: Str, edit draft: CardDraft, takes_focus: Bool, on.filed, 
     else unpicked(@typed_gave_up)
     else store.shop.problem_filing(@tidy).map(it => Text(it.message))
   live others = store.shop.other_cards_by(@draft.card)
+  live has_lost_a_book = (@tidy.loved + @tidy.gave_up).any(id => store.shop.book(id) is none)
 
   fn submit() {
     @has_tried = true
@@ -92,6 +93,12 @@ view CardForm(heading: Str, edit draft: CardDraft, takes_focus: Bool, on.filed, 
       typed={edit @typed_gave_up}
       on.new_title={@draft.adding = NewTitle { book: new_book(value), is_loved: false }}
     />
+    if @has_lost_a_book {
+      <p class="alert warning" role="status">
+        "A book on this card has since been merged or removed, so it's left off. "
+        "If it was merged, pick the entry that was kept."
+      </p>
+    }
     if @has_tried and @problem is some(problem) {
       <p class="danger" role="alert">{problem}</p>
     }

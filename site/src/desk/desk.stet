@@ -104,7 +104,12 @@ view OpenDesk() {
       <Correction key={draft.card.id} draft={edit draft} on.close={@drafts.correction = none}/>
     }
     if @drafts.book is some(draft) {
-      <BookDialog key={draft.id} draft={edit draft} on.close={@drafts.book = none}/>
+      <BookDialog
+        key={draft.id}
+        draft={edit draft}
+        on.merged={@drafts.new_card.card = value.applied_to(@drafts.new_card.card)}
+        on.close={@drafts.book = none}
+      />
     }
   </section>
 }

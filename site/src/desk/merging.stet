@@ -9,7 +9,7 @@ import ../rules/shops { Shop }
 import ../store
 
 // Has the bookseller pick the entry to keep, and then asks whether they're sure.
-pub view MergeDialog(gone: BookId, on.merged, on.close) {
+pub view MergeDialog(gone: BookId, on.merged: Merge, on.close) {
   var kept: BookId? = none
 
   // A task ends with its view, so the question doesn't wait for whoever unlocks the desk next.
@@ -17,7 +17,7 @@ pub view MergeDialog(gone: BookId, on.merged, on.close) {
     run while @kept is not none
 
     (seen, merge) = (copy store.shop, Merge { gone, kept: @kept else return })
-    if await confirm_merge(seen, merge) and merge_books(seen, merge) { await on.merged() }
+    if await confirm_merge(seen, merge) and merge_books(seen, merge) { await on.merged(merge) }
     await on.close()
   }
 

@@ -49,6 +49,10 @@ fn asks_about(tab: BrowserTab, cards: Str) -> Bool {
   tab.count(css("dialog", showing: "which is on {cards}.")) == 1
 }
 
+fn warns_of_a_loss(tab: BrowserTab) -> Bool {
+  tab.count(css(".alert", showing: "merged or removed")) == 1
+}
+
 fn book_row(tab: BrowserTab, title: Str) -> List<Text> {
   tab.click(role(:tab, "Books"))
   tab.type(css("input[type=search]"), title)
@@ -174,6 +178,35 @@ test "an entry that another tab has merged can't be merged again" {
   expect second.is_visible("Another tab has taken this entry out of the shop.")
   second.click(css(".merging button", text: "Cancel"))
   expect not second.is_visible("Merge into another book")
+}
+
+test "a half-written card lists the kept entry in the other's place" {
+  tab = open_split_desk()
+  tab.click(role(:tab, "Cards"))
+  tab.type("Reader's name", "Gus Ito")
+  for title in ["Midlemarch", "Emma"] { pick(tab, "Loved", title) }
+
+  if each(false, true) { pick(tab, "Gave up on", "Middlemarch") }
+  ask_to_merge(tab, "Midlemarch", "Middlemarch")
+  tab.click("Merge")
+  tab.click(role(:tab, "Cards"))
+  expect tab.texts(css(".chip")) == ["Middlemarch ×", "Emma ×"] and not warns_of_a_loss(tab)
+  tab.click("File the card")
+  expect card_row(tab, "Gus Ito") == ["Middlemarch · Emma", ""]
+}
+
+test "a card that another tab is correcting says that it has lost a book, until one is picked" {
+  set_time_limit(120s)
+  (first, second) = (open_split_desk(), open_second_desk())
+  second.click("Correct Cy Diaz's card")
+  expect not warns_of_a_loss(second)
+  ask_to_merge(first, "Midlemarch", "Middlemarch")
+  first.click("Merge")
+  expect second.texts(css(".chip")) == ["Emma ×"] and warns_of_a_loss(second)
+  pick(second, css("dialog input[aria-label=Loved]"), "Middlemarch")
+  expect not warns_of_a_loss(second)
+  second.click(css("dialog button", text: "File the card"))
+  expect_merged(first)
 }
 
 test "the lock hides both titles, and cancels the question" {
