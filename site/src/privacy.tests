@@ -2,7 +2,7 @@
 import json
 import random { Rng }
 import test_tabs { BrowserTab, css, open_tab, role, wait }
-import ./desk/clerk { enter_card, file_stack, preview_stack, unlock }
+import ./desk/clerk { ask_to_merge, begin_merge, enter_card, file_stack, preview_stack, unlock }
 import ./rules/books { Book, BookId }
 import ./rules/fixtures { club, shop_of }
 import ./rules/regulars { Card }
@@ -85,6 +85,8 @@ type Chore =
   | asking
   | pasting
   | filing_a_stack
+  | choosing_an_entry
+  | merging
 
 fn begin(tab: BrowserTab, chore: Chore) {
   match chore {
@@ -111,6 +113,17 @@ fn begin(tab: BrowserTab, chore: Chore) {
       file_stack(tab, "Gus 0 | Secret | | gave up")
       tab.click(role(:tab, "Cards"))
     }
+    :choosing_an_entry => if tab.is_visible("Correct a book") {
+      tab.click("Merge into another book")
+    } else {
+      begin_merge(tab, "Emma")
+    }
+    :merging => {
+      file_stack(tab, "Gus 0 | Secrets")
+      ask_to_merge(tab, "Secrets", "Secret")
+      tab.click("Merge")
+      tab.click(role(:tab, "Cards"))
+    }
   }
 }
 
@@ -118,7 +131,7 @@ test "nothing follows the bookseller out of the desk, whatever they were doing" 
   set_time_limit(300s)
   chore = each(Chore.all)
   secrets = locked_books().cards.map(it => it.reader) + ["Secret"]
-  buttons: List<Text> = if chore is :correcting | :removing | :asking {
+  buttons: List<Text> = if chore is :correcting | :removing | :asking | :choosing_an_entry {
     []  // A dialog is in the way.
   } else {
     ["Lock the desk", "Wander", "Stepping stones", "New customer"]

@@ -1,6 +1,8 @@
 import json
 import test_tabs { BrowserTab, css, open_blank_tab, open_tab }
-import ./desk/clerk { choose_file, enter_card, file_stack, found_shop, open_desk, totals, unlock }
+import ./desk/clerk {
+  ask_to_merge, choose_file, enter_card, file_stack, found_shop, open_desk, totals, unlock,
+}
 import ./desk/jobs { begin, finish, tiny_shop }
 import ./small_shop { locked_books, open_shop, saved_shop }
 
@@ -43,7 +45,7 @@ test "the desk warns of a shop that can't be read until the bookseller starts an
 }
 
 // What a customer could do at the sample's open desk.
-type Meddling = filing | removing | stocking | pasting | erasing
+type Meddling = filing | removing | stocking | pasting | merging | erasing
 
 fn meddle(tab: BrowserTab, how: Meddling) {
   match how {
@@ -61,6 +63,10 @@ fn meddle(tab: BrowserTab, how: Meddling) {
       file_stack(tab, "Ivy | Jaws")
       if tab.is_visible("Take back the stack") { tab.click("Take back the stack") }
       finish(tab, :stack_removal)
+    }
+    :merging => {
+      ask_to_merge(tab, "Dubliners", "Ulysses")
+      finish(tab, :book_merge)
     }
     :erasing => for label in ["Back room", "Erase the shop", "Replace"] { tab.click(label) }
   }

@@ -31,7 +31,8 @@ test "the browser asks before losing a card that's half written, or that it coul
 // The rest are a question or a code, which mustn't wait for whoever comes to the desk next.
 fn written_jobs() -> List<Job> {
   Job.all.filter(
-    it => it is not (:card_removal | :stack_removal | :book_removal | :new_code | :restore | :erase)
+    it => it is not (:card_removal | :stack_removal | :book_removal | :book_merge)
+      and it is not (:new_code | :restore | :erase)
   )
 }
 

@@ -4,7 +4,7 @@ import ../rules/backups
 import ../rules/fixtures { card, shop_of }
 import ../rules/shops { Shop }
 import ../small_shop { pick }
-import ./clerk { choose_file, file_stack, preview_stack }
+import ./clerk { ask_to_merge, choose_file, file_stack, preview_stack }
 
 pub fn tiny_shop() -> Shop {
   shop_of("Tiny", ["Emma", "Dune", "Typo"], [card("Gus", [1, 2])], code: "4321")
@@ -21,6 +21,7 @@ pub table Job      | last_button: Str {
   new_book         | "Save the book"
   book_correction  | "Save the book"
   book_removal     | "Remove"
+  book_merge       | "Merge"
   new_code         | "Save"
   restore          | "Replace"
   erase            | "Replace"
@@ -49,6 +50,7 @@ pub fn begin(tab: BrowserTab, job: Job) {
     :new_book => tab.click("Add a book")
     :book_correction => tab.click("Correct Emma")
     :book_removal => tab.click("Remove Typo")
+    :book_merge => ask_to_merge(tab, "Dune", "Emma")
     :new_code => {
       tab.click("Change them")
       for field in ["Desk code", "The code again"] { tab.type(field, "9999") }

@@ -209,6 +209,17 @@ test "a card that another tab is correcting says that it has lost a book, until 
   expect_merged(first)
 }
 
+test "a merge that the browser can't save isn't called done, and leaves the saved shop whole" {
+  tab = open_split_desk()
+  before = saved_shop(tab)
+  ask_to_merge(tab, "Midlemarch", "Middlemarch")
+  tab.set_storage_full(true)
+  tab.click("Merge")
+  expect saved_shop(tab) == before and not tab.is_visible("The two entries are merged.")
+  tab.reload()
+  expect tab.browser_messages() == ["Leave site?"]
+}
+
 test "the lock hides both titles, and cancels the question" {
   tab = open_split_desk()
   before = saved_shop(tab)
