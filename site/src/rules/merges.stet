@@ -1,6 +1,7 @@
 // What becomes of a card when two entries turn out to be one book.
-import ./books { BookId }
+import ./books { Book, BookId }
 import ./regulars { Card }
+import ./soundness { is_sound_card, is_stocked }
 
 pub data Merge { gone: BookId, kept: BookId }
 
@@ -9,6 +10,8 @@ pub fn Merge.affects(self, card: Card) -> Bool { card.loved.has(@gone) or card.g
 
 pub fn Merge.applied_to(self, card: Card) -> Card {
   claim if @gone != @kept { is_merged(card, result, self) }
+  claim if has_no_repeat(card.loved) { has_no_repeat(result.loved) }
+  claim if has_no_repeat(card.gave_up) { has_no_repeat(result.gave_up) }
 
   if not @affects(card) { return card }
   loved = @relisted(card.loved)
@@ -18,6 +21,8 @@ pub fn Merge.applied_to(self, card: Card) -> Card {
 }
 
 fn Merge.relisted(self, listed: [BookId]) -> List<BookId> {
+  claim if has_no_repeat(listed) { has_no_repeat(result) }
+
   if listed.has(@kept) { return listed.filter(id => id != @gone) }
   listed.map(id => if id == @gone { @kept } else { id })
 }
@@ -40,4 +45,23 @@ pub spec fn is_merged(was: Card, now: Card, merge: Merge) -> Bool {
         or (now.loved.has(other) == was.loved.has(other)
           and now.gave_up.has(other) == was.gave_up.has(other))
     }
+}
+
+spec fn has_no_repeat(listed: [BookId]) -> Bool {
+  every later, id in listed {
+    every earlier in 0..later { listed[earlier] != id }
+  }
+}
+
+// A sound card stays sound among the books that are left.
+pub proof fn stays_sound(was: Card, now: Card, merge: Merge, stock: [Book], left: [Book]) {
+  require now == merge.applied_to(was)
+  require is_sound_card(was, stock) and merge.gone != merge.kept and is_stocked(merge.kept, stock)
+  require every book in stock { book.id == merge.gone or is_stocked(book.id, left) }
+  claim is_sound_card(now, left)
+
+  prove is_merged(was, now, merge)
+  prove has_no_repeat(now.loved) and has_no_repeat(now.gave_up)
+  prove every id in now.loved { is_stocked(id, left) }
+  prove every id in now.gave_up { is_stocked(id, left) }
 }

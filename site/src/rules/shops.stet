@@ -1,10 +1,12 @@
 // All that the bookseller has entered, and the changes that they can make to it.
 import json { Json }
 import ./books { Book, BookId }
-import ./merges { Merge, is_merged }
+import ./merges { Merge, is_merged, stays_sound }
 import ./names { are_alike, name_key, title_key }
 import ./regulars { Card, has_given_up, has_loved, has_reader, has_signed, readers_of }
-import ./soundness { fits, is_sound, is_sound_list, is_stocked, passes_inspection, reuses_no_id }
+import ./soundness {
+  fits, is_sound, is_sound_card, is_sound_list, is_stocked, passes_inspection, reuses_no_id,
+}
 
 // No book or card has this id, so it marks one that hasn't been saved yet.
 pub const unsaved = 0
@@ -320,6 +322,14 @@ pub fn Shop.merge_books(edit self, seen: Shop, merge: Merge) -> Bool {
   if @book(merge.gone) is none or @book(merge.kept) is none { return false }
   @cards = @cards.map(card => merge.applied_to(card))
   @books.retain(book => book.id != merge.gone)
+  proof if is_sound(old self) {
+    prove is_stocked(merge.kept, old @books)
+    prove every book in old @books { book.id == merge.gone or is_stocked(book.id, @books) }
+    prove every i, card in @cards { is_sound_card(card, @books) } by {
+      stays_sound((old @cards)[i], card, merge, old @books, @books)
+    }
+  }
+
   true
 }
 

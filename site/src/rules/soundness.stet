@@ -1,5 +1,6 @@
 // What has to be true of a shop, and the test of it for one that comes from outside.
 import ./books { Book, BookId }
+import ./names { name_key }
 import ./regulars { Card }
 import ./shops { Shop, Stack, card_problem, highest_id }
 
@@ -25,7 +26,9 @@ pub spec fn have_own_ids(cards: [Card], last_id: Int) -> Bool {
 }
 
 pub spec fn is_sound_card(card: Card, stock: [Book]) -> Bool {
-  card_problem(card) is none
+  not name_key(card.reader).is_empty()
+    and not (card.loved.is_empty() and card.gave_up.is_empty())
+    and (every book in card.loved { not card.gave_up.has(book) })
     and is_sound_list(card.loved, stock)
     and is_sound_list(card.gave_up, stock)
 }
