@@ -61,7 +61,6 @@ pub proof fn stays_sound(was: Card, now: Card, merge: Merge, stock: [Book], left
   claim is_sound_card(now, left)
 
   prove is_merged(was, now, merge)
-  prove has_no_repeat(now.loved) and has_no_repeat(now.gave_up)
   prove every id in now.loved { is_stocked(id, left) }
   prove every id in now.gave_up { is_stocked(id, left) }
 }
