@@ -8,6 +8,9 @@ import ../rules/merges { Merge }
 import ../rules/shops { Shop }
 import ../store
 
+// Drawing thousands of books would hold up every key that's typed.
+const most_shown = 100
+
 // Has the bookseller pick the entry to keep, and then asks whether they're sure.
 pub view MergeDialog(gone: BookId, on.merged: Merge, on.close) {
   var kept: BookId? = none
@@ -41,6 +44,7 @@ pub view MergeDialog(gone: BookId, on.merged: Merge, on.close) {
 view Picker(gone: Book, on.pick: BookId) {
   var typed = ""
   live others = store.shop.books.filter(it => it.id != gone.id)
+  live found = browsing.search(@others, @typed)
 
   if @others.is_empty() {
     <p>"The shop has no other book."</p>
@@ -52,7 +56,7 @@ view Picker(gone: Book, on.pick: BookId) {
     aria-label="The entry to keep"
     placeholder="Type a title or an author"
     text={@typed}
-    options={browsing.search(@others, @typed)}
+    options={@found[..min(@found.size, most_shown)]}
     mode={:always_open}
     no_options="No other book has that name."
     on.input={@typed = value}
@@ -62,6 +66,9 @@ view Picker(gone: Book, on.pick: BookId) {
       <span>{book.title} " " <small class="muted">{book.author}</small></span>
     }
   </Combobox>
+  if @found.size > most_shown {
+    <small class="muted">"These are the first {most_shown}. Type to find the rest."</small>
+  }
 }
 
 // Two entries can differ in nothing but their authors.

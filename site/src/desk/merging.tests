@@ -259,6 +259,17 @@ test "a new book can't be merged, and a shop's only book has nothing to merge in
   expect choices(tab) == [] and tab.is_visible("The shop has no other book.")
 }
 
+test "in a large shop, a book beyond the first hundred is found by typing" {
+  set_time_limit(120s)
+  tab = open_shop(shop_of("Shop", List.filled_by(120, i => "Title {i + 100}"), []))
+  tab.click("Bookseller")
+  begin_merge(tab, "Title 100")
+  hint = "These are the first 100. Type to find the rest."
+  expect choices(tab).size == 100 and tab.is_visible(hint)
+  tab.type("The entry to keep", "219")
+  expect choices(tab) == ["Title 219"] and not tab.is_visible(hint)
+}
+
 fn is_on_the_map(tab: BrowserTab, title: Str) -> Bool {
   tab.count(css(".star[data-title='{title}']")) > 0
 }
