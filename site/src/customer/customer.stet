@@ -2,6 +2,7 @@
 import storage
 import ../display
 import ../rules/books { Book, BookId }
+import ../rules/merges { Merge }
 import ../rules/offers
 import ../rules/steps { steps_along }
 import ../rules/visits { Move, Visit }
@@ -35,6 +36,11 @@ pub fn set_pace(stones: Int) { @pace = stones }
 pub fn make(move: Move) {
   if move is :start(_) | :set_familiar(_) | :set_daunting(_) { @pace = none }
   @saved.change(it => it.make(move))
+}
+
+// A book that they rejected mustn't come back under its other title.
+pub fn carry_rejection(merge: Merge) {
+  @saved.change(it => if it.rejected.has(merge.gone) { it.make(:reject(merge.kept)) })
 }
 
 pub fn leave() {

@@ -2,6 +2,7 @@
 import widgets/combobox { Combobox }
 import widgets/dialog
 import widgets/toasts
+import ../customer/customer
 import ../rules/books { Book, BookId }
 import ../rules/browsing
 import ../rules/merges { Merge }
@@ -95,6 +96,7 @@ fn merge_books(seen: Shop, merge: Merge) -> Bool {
     return false
   }
 
+  customer.carry_rejection(merge)
   if store.is_saved { toasts.show("The two entries are merged.", kind: :success) }
   true
 }

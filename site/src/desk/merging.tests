@@ -2,7 +2,7 @@ import json
 import test_tabs { BrowserTab, css, open_tab, role, wait }
 import ../rules/fixtures { book, card, shop_of }
 import ../rules/regulars { Card }
-import ../small_shop { open_shop, pick, saved_shop }
+import ../small_shop { locked_books, open_shop, pick, saved_shop }
 import ./clerk {
   ask_to_merge, begin_merge, choose_file, enter_card, file_stack, readers_between, row_of, totals,
   unlock,
@@ -257,6 +257,30 @@ test "a new book can't be merged, and a shop's only book has nothing to merge in
   tab.click("Cancel")
   begin_merge(tab, "Emma")
   expect choices(tab) == [] and tab.is_visible("The shop has no other book.")
+}
+
+test "a book that the customer rejected under either title isn't offered after the merge" {
+  set_time_limit(120s)
+  rejected = each("Dune", "Rebecca", "Hype")
+  tab = open_shop(locked_books())
+  for label in ["Start from Emma", "Not for me: {rejected}"] { tab.click(label) }
+
+  desk = open_second_desk()
+  ask_to_merge(desk, "Dune", "Rebecca")
+  desk.click("Merge")
+  (offered, pile) = if rejected == "Hype" { ("Rebecca", "Hype") } else { ("Hype", "Rebecca") }
+  expect tab.texts(css(".next-book h3")) == [offered] and tab.texts(css(".pile s")) == [pile]
+}
+
+test "a trail through the entry that goes ends before it" {
+  tab = open_shop(locked_books())
+  for label in ["Start from Emma", "Go on to Dune"] { tab.click(label) }
+
+  unlock(tab)
+  ask_to_merge(tab, "Dune", "Rebecca")
+  for label in ["Merge", "Wander"] { tab.click(label) }
+
+  expect tab.texts(css(".in-hand h1")) == ["Emma"] and not tab.screen().contains("Dune")
 }
 
 test "in a large shop, a book beyond the first hundred is found by typing" {
