@@ -54,7 +54,6 @@ view CardForm(heading: Str, edit draft: CardDraft, takes_focus: Bool, on.filed, 
     else unpicked(@typed_gave_up)
     else store.shop.problem_filing(@tidy).map(it => Text(it.message))
   live others = store.shop.other_cards_by(@draft.card)
-  live has_lost_a_book = (@tidy.loved + @tidy.gave_up).any(id => store.shop.book(id) is none)
 
   fn submit() {
     @has_tried = true
@@ -93,7 +92,7 @@ view CardForm(heading: Str, edit draft: CardDraft, takes_focus: Bool, on.filed, 
       typed={edit @typed_gave_up}
       on.new_title={@draft.adding = NewTitle { book: new_book(value), is_loved: false }}
     />
-    if @has_lost_a_book {
+    if has_lost_a_book(@tidy) {
       <p class="alert warning" role="status">
         "A book on this card has since been merged or removed, so it's left off. "
         "If it was merged, pick the entry that was kept."
@@ -128,11 +127,24 @@ fn unpicked(typed: Str) -> Text? {
   if typed.is_blank() { none } else { "Pick a book for “{typed.trim()}”, or clear it." }
 }
 
+fn has_lost_a_book(card: Card) -> Bool {
+  (card.loved + card.gave_up).any(id => store.shop.book(id) is none)
+}
+
 // Returns false if the shop refuses it. A toast can outlast the desk, so it never names the reader
 // or their books.
 fn file_card(card: Card, ruled_out: [Text]) -> Bool {
   before = copy display.link_count
   if not store.put_card(card, ruled_out) { return false }
+
+  // A tab that has slept only learns of that as it files the card.
+  if has_lost_a_book(card) {
+    toasts.show(
+      "A book was left off that card, since it has been merged or removed.",
+      kind: :warning,
+    )
+  }
+
   if not store.is_saved { return true }
   gained = display.link_count - before
   news = if gained > 0 { " It made {gained.with_noun("new link", "new links")}." } else { "" }

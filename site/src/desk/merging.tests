@@ -209,6 +209,21 @@ test "a card that another tab is correcting says that it has lost a book, until 
   expect_merged(first)
 }
 
+test "a tab that slept through a merge says that it left a book off the card that it filed" {
+  is_merged = each(false, true)
+  tab = open_split_desk()
+  for target in [role(:tab, "Cards"), "Correct Cy Diaz's card"] { tab.click(target) }
+
+  var shop = json.decode<Shop>(saved_shop(tab))
+  if is_merged {
+    expect shop.merge_books(copy shop, Merge { gone: BookId(3), kept: BookId(2) })
+  }
+
+  tab.store(:unsent, "shop", json.encode(shop), is_heard: false)
+  tab.click(css("dialog button", text: "File the card"))
+  expect tab.screen().contains("A book was left off that card") == is_merged
+}
+
 test "a merge that the browser can't save isn't called done, and leaves the saved shop whole" {
   tab = open_split_desk()
   before = saved_shop(tab)
