@@ -106,3 +106,74 @@ Wording:
 
 12. **"Every way there goes through a book that you've rejected"** is also said when there's a way
     round that takes five stones.
+
+## 2027-01-08, at f4e2e65
+
+A second look at the same code, where the review above didn't go. I drove the built page in Chromium
+with key presses, clicks and the clipboard. Each case starts from a new shop with no books and the
+code 4321, unless it says otherwise. I didn't try the findings above again.
+
+These held up:
+- About 12,000 random presses and entries, mostly at the desk, in three shops with two tabs each.
+  Nothing panicked, no card became unsound, and no name showed outside the desk. In 5,000 more on
+  the sample's customer screens, at three widths, no rejected book was on a path, trail or list.
+- Escape in one dialog over another, a lock with both open, and double clicks on erasing, filing a
+  correction and rejecting. Printing a path in dark mode, and serving the site from a subfolder.
+- Names that differ in capitals or accents, in Vietnamese, Polish, Turkish, Greek, Russian and Hebrew.
+- Storage that's blocked or cleared, a backup with Windows line ends or a code written into it, 24
+  questions about one title on a phone, and a trail in a shop of 800 linked books.
+
+### Bugs, worst first
+
+**1. Undo and redo bring back a refused code, which can be the right one.**
+- Input: lock the desk, and type five wrong codes. During the wait, the bookseller types the right
+  one, is refused, and leaves that screen showing. Four minutes later, a customer clicks the empty
+  field and presses Ctrl+Z, Ctrl+Y, End, Backspace four times, and Enter.
+- Right: the field stays empty, and the desk stays locked. The customer never knew the code, and
+  SPEC.md says that nobody's list is revealed.
+- Seen: the field holds the code twice over, as dots. With half deleted, the desk opens on every
+  reader's name and list. A customer can start the wait on purpose, but it takes a bookseller who
+  types in spite of the warning. A mistyped code comes back too, and one that opened the desk doesn't.
+
+**2. A character that can't be seen makes one reader two, and so a false link.**
+- Input: file a stack in which 김민수 and Bo Chan each love Emma and Kim. Then paste 김민수's lines
+  again, with the name in Unicode's decomposed form (NFD), as text from a Mac's file names can be.
+- Right: the card is skipped, leaving two readers and no link. It's the same name, and SPEC.md says
+  that duplicate cards count once. Both forms of "Nguyễn Thị Hà" do count as one.
+- Seen: no question, a third reader and a new link. The card box lists 김민수 twice, with no "Repeat".
+  ごとう splits likewise, and so do titles. So does "Ann Orr ❤️" on the form for one card, beside
+  "Ann Orr", and customers are then told "3 readers loved both". The plain ❤ is ignored, but the
+  emoji is that heart followed by an unseen U+FE0F.
+
+**3. Starting a shop isn't refused when another tab has changed the shop.**
+- Input: in the sample, press "Start your own shop". In another tab, file the stack `Ann | Kim`.
+  Back in the first tab, fill in the dialog and press "Open the shop".
+- Right: it's refused. README.md says of starting, restoring and erasing: "It's refused if another
+  tab has changed the shop since the bookseller was asked."
+- Seen: the shop starts, and Ann's card goes with the sample's. The harm is small, since the dialog
+  says that the shop starts with no cards. README.md may be what needs changing.
+
+### For the owner to decide
+
+I saw each of these. They're numbered on from the twelve above.
+
+13. **A filed stack is still on the clipboard.** After "New customer", Ctrl+V in the customer's
+    search showed every name and list that had been pasted. Should filing clear the clipboard, or
+    the desk advise it? Until then, copy something else after pasting a stack.
+14. **The later of two corrections silently undoes the earlier.** With Bo's card open in two tabs,
+    one added Dune and filed it. The other then mended his name, and Dune was gone. A merge or a
+    stack is refused when the shop has changed. Should a correction be, when its card has?
+15. **A pasted "gave up" can't mend a "loved".** With Bo loving Kim, `Bo Chan | Kim | | gave up`
+    previews as one card to file, and he still counts toward Kim's links. That's README.md's rule,
+    but the preview doesn't say that the line will change no count.
+16. **Enter doesn't prefer the exact title.** Typing It and Enter picked "I, Tituba" though the shop
+    had "It", on a card and for a customer. On a card, typing the new title Emma picked Room, by
+    Emma Donoghue. The wrong title does show, but a quick typist could file it.
+17. **"&" isn't "and".** In the sample, a search for "Jonathan Strange and Mr Norrell" says "No book
+    by that name has enough readers yet", though it's on the map. So does "Dune by Frank Herbert".
+    Pasting the first, with its author, offers a second entry of the book and asks nothing.
+18. **The idle lock may not count time that the device spends asleep.** I could only imitate that,
+    by putting the page's clock on eight hours. The desk was still open 15 seconds later.
+19. **A flawed shop can break a customer's screen.** I removed a book from the browser's storage by
+    hand, leaving it on six cards. The back room warned of it, but a path went through the missing
+    book, drawn as "?", and the page threw an error. I found no way to make that flaw at the desk.
