@@ -30,6 +30,15 @@ fn try_code(typed: Str) -> Verdict {
 
 pub fn close() { @given = none }
 
+// The browser keeps a page that's been left just as it was, for its Back button. Switching to
+// another tab or window isn't leaving.
+task close_with_the_page {
+  loop {
+    await Window.wait_for(["pagehide"])
+    close()
+  }
+}
+
 pub view Guarded(children: view()) {
   var touches = 0
 
@@ -70,6 +79,13 @@ view CodeForm() {
     }
 
     @is_waiting = false
+  }
+
+  task clear_with_the_page {
+    loop {
+      await Window.wait_for(["pagehide"])
+      @typed = ""
+    }
   }
 
   fn submit() {
