@@ -170,3 +170,25 @@ test "changing the code at an open desk doesn't end a wait, but a new shop start
   unlock(tab)
   expect tab.is_visible("Lock the desk")
 }
+
+fn expect_no_way_back_to_a_code(tab: BrowserTab) {
+  tab.click("Desk code")
+  for key in ["z", "y", "y", "z", "z", "y", "z", "y"] {
+    tab.press("ctrl+{key}")
+    expect tab.value("Desk code") == ""
+  }
+}
+
+test "undo and redo bring back neither a wrong code, nor the right one that had to wait" {
+  set_time_limit(120s)
+  tab = open_shop(locked_books())
+  unlock(tab, "4322")
+  expect_no_way_back_to_a_code(tab)
+  guess(tab, 4)
+  unlock(tab)
+  expect tab.is_visible(wait_notice)
+  expect_no_way_back_to_a_code(tab)
+  wait(1m)
+  unlock(tab)
+  expect shows_cards(tab)
+}
