@@ -192,3 +192,39 @@ test "undo and redo bring back neither a wrong code, nor the right one that had 
   unlock(tab)
   expect shows_cards(tab)
 }
+
+// The ways that a code gets typed, each of which ends with the desk locked.
+type Attempt = wrong | too_soon | right | retyped | setting_it
+
+fn make(tab: BrowserTab, attempt: Attempt, submit: fn()) {
+  if attempt == :too_soon { guess(tab, 5) }
+  if attempt == :retyped { tab.type("Desk code", "4321") }
+  tab.type("Desk code", if attempt is :wrong | :retyped { "4322" } else { "4321" })
+  submit()
+  if attempt == :setting_it {
+    for label in ["Back room", "Change them"] { tab.click(label) }
+
+    for field in ["Desk code", "The code again"] { tab.type(field, "4321") }
+
+    tab.click("Save")
+  }
+
+  if attempt is :right | :setting_it { tab.click("Lock the desk") }
+}
+
+test "however a code was given, no run of undo and redo puts anything in a customer's fields" {
+  set_time_limit(300s)
+  (attempt, uses_enter) = (each(Attempt.all), each(true, false))
+  var rng = random.new(Int(attempt))
+  tab = open_shop(locked_books())
+  tab.click("Bookseller")
+  make(tab, attempt, () => if uses_enter { tab.press("enter") } else { tab.click("Unlock") })
+  for (screen, field) in [("Bookseller", "Desk code"), ("Wander", "A book you love")] {
+    tab.click(screen)
+    tab.focus(field)
+    for _ in 0..12 {
+      tab.press(["ctrl+z", "ctrl+z", "ctrl+y", "ctrl+shift+z"][rng.below(4)])
+      expect tab.value(field) == ""
+    }
+  }
+}
