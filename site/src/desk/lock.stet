@@ -67,6 +67,7 @@ pub view Guarded(children: view()) {
 
 view CodeForm() {
   var typed = ""
+  var fields_used = 0
   var was_wrong = false
   var is_waiting = false
 
@@ -84,20 +85,35 @@ view CodeForm() {
   task clear_with_the_page {
     loop {
       await Window.wait_for(["pagehide"])
-      @typed = ""
+      replace_field()
     }
+  }
+
+  // Undo and redo can bring back what an emptied field held, but a new field has no history.
+  fn replace_field() {
+    @typed = ""
+    @fields_used += 1
   }
 
   fn submit() {
     @was_wrong = try_code(copy @typed) == :wrong
-    @typed = ""
+    replace_field()
   }
 
   <form class="card lock" on.submit={submit()}>
     <Icon name={icons.lock}/>
     <h1>"The bookseller's desk"</h1>
     <p class="muted">"Our regulars' cards are private."</p>
-    <label>"Desk code" <input type="password" autocomplete="off" value={edit @typed}/></label>
+    <label>
+      "Desk code"
+      <input
+        key={@fields_used}
+        type="password"
+        autocomplete="off"
+        autofocus={@fields_used > 0}
+        value={edit @typed}
+      />
+    </label>
     if @was_wrong { <p class="danger" role="alert">"That isn't the code."</p> }
     if @is_waiting {
       <p class="alert warning" role="alert">

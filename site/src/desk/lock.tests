@@ -228,3 +228,12 @@ test "however a code was given, no run of undo and redo puts anything in a custo
     }
   }
 }
+
+test "after a wrong code, the next can be typed straight away" {
+  tab = open_shop(locked_books())
+  tab.click("Bookseller")
+  tab.type("Desk code", "4322")
+  for key in ["enter", "1", "enter", "4", "3", "2", "1", "enter"] { tab.press(key) }
+
+  expect shows_cards(tab)
+}
