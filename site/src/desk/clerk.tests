@@ -1,6 +1,6 @@
 // What the desk's tests do again and again.
 import test_tabs { BrowserTab, css, role }
-import ../rules/fixtures { jo_lees_shop }
+import ../rules/fixtures { jo_lees_shop, shop_of }
 import ../small_shop { open_shop, pick, small_books }
 
 pub fn open_desk() -> BrowserTab {
@@ -36,6 +36,12 @@ pub fn file_stack(tab: BrowserTab, text: Str) {
 
 // The cards to file and to skip, and the new readers, links and books.
 pub fn figures(tab: BrowserTab) -> List<Text> { tab.texts(css(".figures dd")) }
+
+pub fn open_empty_desk() -> BrowserTab {
+  tab = open_shop(shop_of("Shop", [], [], code: "4321"))
+  unlock(tab)
+  tab
+}
 
 pub fn open_jo_lees_desk() -> BrowserTab {
   tab = open_shop(jo_lees_shop())

@@ -4,8 +4,8 @@ import ../rules/fixtures { book, card, shop_of }
 import ../rules/regulars { Card }
 import ../small_shop { locked_books, open_shop, pick, saved_shop }
 import ./clerk {
-  ask_to_merge, begin_merge, choose_file, enter_card, file_stack, readers_between, row_of, totals,
-  unlock,
+  ask_to_merge, begin_merge, choose_file, enter_card, file_stack, open_empty_desk, readers_between,
+  row_of, totals, unlock,
 }
 
 with test_tabs
@@ -29,8 +29,7 @@ const refusal = "The shop has just changed in another tab, so nothing was merged
 
 // The shop that the owner gave for the cases of merging.
 fn open_split_desk() -> BrowserTab {
-  tab = open_shop(shop_of("Shop", [], [], code: "4321"))
-  unlock(tab)
+  tab = open_empty_desk()
   file_stack(tab, split_stack)
   file_stack(tab, "Bo Chan | Midlemarch")
   expect totals(tab) == split_totals

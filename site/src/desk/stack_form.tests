@@ -3,7 +3,8 @@ import test_tabs { BrowserTab, css, role }
 import ../rules/fixtures { card, jo_lees_shop, members_stack, plain_stack }
 import ../small_shop { saved_shop }
 import ./clerk {
-  figures, file_stack, open_jo_lees_desk, preview_stack, readers_between, totals, unlock,
+  figures, file_stack, open_empty_desk, open_jo_lees_desk, preview_stack, readers_between, row_of,
+  totals, unlock,
 }
 
 with test_tabs
@@ -47,6 +48,31 @@ test "every mistake is listed with its line, and nothing can be filed" {
     "Line 5: The shop has no such shelf.",
   ]
   expect tab.is_disabled("File the stack") and saved_shop(tab) == json.encode(jo_lees_shop())
+}
+
+test "a verdict that's one cell early is a mistake, and is filed as it says once it's moved" {
+  tab = open_empty_desk()
+  file_stack(tab, "Ann Orr | Emma\n| Ulysses")
+  stack = """
+    Reader | Title | Verdict
+    Bo Chan | Emma
+    | Ulysses | gave up
+    Cy Diaz | Emma | Loved
+    | Ulysses | GAVE UP
+    """
+
+  preview_stack(tab, stack)
+  expect tab.texts(css(".mistakes li"))
+    == [3, 4, 5].map(it => "Line {it}: The verdict goes in the fourth cell, after the author's.")
+  expect tab.is_disabled("File the stack")
+
+  file_stack(tab, stack.replace("Ulysses |", "Ulysses | |").replace("Emma |", "Emma | |"))
+  expect totals(tab) == ["3", "3", "0 of 2", "0"]
+  preview_stack(tab, "Di Fox | Kim | Ann Loved")
+  expect tab.texts(css(".outcome td")) == ["Kim", "Ann Loved", "Other"]
+  tab.click(role(:tab, "Books"))
+  expect row_of(tab, "Emma") == ["", "Other", "3", "0", "0"]
+  expect row_of(tab, "Ulysses") == ["", "Other", "1", "2", "0"]
 }
 
 test "a stack that has been edited isn't filed until it's previewed again" {
