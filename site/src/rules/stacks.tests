@@ -55,3 +55,35 @@ test "the preview says when the shop has no room for all of a stack" {
 test "a thousand cards need no question" {
   expect figures(plan_of(jo_lees_shop(), members_stack(1000))) == [1000, 0, 1000, 5000, 1007]
 }
+
+test "in whichever cell a verdict lands, it's filed as it says or its line is a mistake" {
+  divider = each("|", "\t")
+  heading = each("", "Reader | Title | Verdict", "Reader | Title | Author | Verdict")
+  (verdict, is_loved) = each(
+    ("gave up", false),
+    ("GAVE UP", false),
+    ("Gave \u{a0}Up", false),
+    ("loved", true),
+    ("LoVeD", true),
+  )
+
+  // The shop has the first with an author and the second without, and lacks the third.
+  shop = Shop("Shop", [book(1, "Emma", "Jane Austen"), book(2, "Ulysses")], [])
+  for title in ["Emma", "Ulysses", "Kim"] {
+    for others in [["", "", "", ""], ["", "loved", "", ""], ["", "gave up", "Classics", ""]] {
+      for place in 0..others.size {
+        var cells: List<Text> = others.map(it => Text(it))
+        cells[place] = verdict
+        line = "Bo | {title} | {cells.join(" | ")}".replace("|", divider)
+        preview = Preview(shop, "{heading}\n{line}", Map())
+        expect preview.book_questions == []
+        if preview.outlook is :ready(plan) {
+          expect plan.stack.cards.map(it => it.gave_up.is_empty()) == [is_loved]
+          expect plan.stack.books.all(it => it.author.is_empty()) and place == 1
+        } else {
+          expect preview.mistakes.any(it => it.line == 2)
+        }
+      }
+    }
+  }
+}
