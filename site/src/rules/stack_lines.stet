@@ -6,6 +6,7 @@ import ./names { name_key }
 pub table Fault | message: Str {
   no_reader     | "It has no reader."
   no_title      | "It has no title."
+  early_verdict | "The verdict goes in the fourth cell, after the author's."
   odd_verdict   | "The verdict has to be “loved” or “gave up”."
   odd_shelf     | "The shop has no such shelf."
   extra_cells   | "It has more than five cells."
@@ -53,14 +54,21 @@ fn is_heading(cells: [Text]) -> Bool {
 
 fn read_line(number: Int, cells: [Text], reader_above: Str) -> Line {
   reader: Text = if cells[0].is_empty() { reader_above } else { cells[0] }
-  (title, author, verdict) = (cells[1], cells[2], unicode.lower(cells[3]))
+  (title, verdict) = (cells[1], unicode.lower(cells[3]))
+  is_early = is_verdict(cells[2])
+  author: Text = if is_early { "" } else { cells[2] }
   shelf = Shelf.all.first_where(it => unicode.equals_no_case(it.label, cells[4]))
 
   var faults = List<Fault>()
   if name_key(reader).is_empty() { faults.push(:no_reader) }
   if title.is_empty() { faults.push(:no_title) }
+  if is_early { faults.push(:early_verdict) }
   if verdict is not ("" | "loved" | "gave up") { faults.push(:odd_verdict) }
   if shelf is none and not cells[4].is_empty() { faults.push(:odd_shelf) }
   if cells[5..].any(it => not it.is_empty()) { faults.push(:extra_cells) }
   Line { number, reader, title, author, is_loved: verdict != "gave up", shelf, faults }
+}
+
+fn is_verdict(cell: Str) -> Bool {
+  unicode.words(unicode.lower(cell)).join(" ") is "loved" | "gave up"
 }

@@ -29,6 +29,9 @@ test "a line has every fault that it shows" {
     ("| Dune", [:no_reader]),
     ("?! | Dune", [:no_reader]),
     ("Bo", [:no_title]),
+    ("Bo | Dune | Loved | gave up", [:early_verdict]),
+    ("Bo | Dune | gave up | Classics", [:early_verdict, :odd_verdict]),
+    ("Bo | Loved | Ann Loved", []),
     ("Bo | Dune | | liked", [:odd_verdict]),
     ("Bo | Dune | | | Cookery", [:odd_shelf]),
     ("Bo | Dune | | | | | x", [:extra_cells]),
