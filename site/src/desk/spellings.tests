@@ -1,0 +1,52 @@
+// Names and titles that look the same are the same, however they're spelled in Unicode.
+import test_tabs { css, role }
+import ../rules/backups
+import ../rules/fixtures { card, shop_of }
+import ../small_shop { open_shop }
+import ./clerk {
+  choose_file, enter_card, figures, file_stack, open_empty_desk, preview_stack, totals, unlock,
+}
+
+with test_tabs
+
+const heart = "\u{2764}\u{fe0f}"
+
+test "a decomposed name or title is nothing new in a stack, but another mark is" {
+  tab = open_empty_desk()
+  file_stack(tab, "김민수 | Emma\n| Kim\nBo Chan | Emma\n| Kim")
+  name = "\u{1100}\u{1175}\u{11b7}\u{1106}\u{1175}\u{11ab}\u{1109}\u{116e}"
+  preview_stack(tab, "{name} | Emma\n| Kim")
+  expect figures(tab) == ["0", "1", "0", "0", "0"]
+
+  file_stack(tab, "Bo Chan | 채식주의자")
+  title = "\u{110e}\u{1162}\u{1109}\u{1175}\u{11a8}\u{110c}\u{116e}\u{110b}\u{1174}\u{110c}\u{1161}"
+  preview_stack(tab, "Bo Chan | {title}")
+  expect figures(tab) == ["0", "1", "0", "0", "0"]
+
+  preview_stack(tab, "ごとう | Emma\nことう | Emma")
+  expect figures(tab) == ["2", "0", "2", "0", "0"]
+}
+
+test "an emoji after a name makes no new reader on the form" {
+  tab = open_empty_desk()
+  file_stack(tab, "Ann Orr | Emma\n| Kim\nBo Chan | Emma\n| Kim")
+  tab.click(role(:tab, "Cards"))
+  tab.type("Reader's name", "Ann Orr {heart}")
+  expect tab.has_text(css(".repeat"), "Ann Orr already has 1 card.")
+  enter_card(tab, "Ann Orr {heart}", ["Emma", "Kim"])
+  expect totals(tab) == ["3", "2", "0 of 2", "0"]
+}
+
+test "cards that are already in the box count by the same rule, and their backup is restored" {
+  cards = ["Ann Orr", "Bo Chan", "Ann Orr {heart}"].map(it => card(it, [1, 2]))
+  shop = shop_of("Shop", ["Emma", "Kim"], cards, code: "4321")
+  tab = open_shop(shop)
+  unlock(tab)
+  expect totals(tab) == ["3", "2", "0 of 2", "0"] and tab.texts(css(".badge")) == ["Repeat"]
+
+  other = open_empty_desk()
+  other.click("Back room")
+  choose_file(other, backups.write(shop))
+  other.click("Replace")
+  expect totals(other) == ["3", "2", "0 of 2", "0"]
+}
