@@ -61,3 +61,15 @@ test "after any changes, a shop comes back whole from its backup" (changes: List
     expect restore(empty, write(shop)) == shop
   }
 }
+
+test "an earlier version's backup is restored though a card was signed with just an emoji" {
+  reader = each("\u{2764}\u{fe0f}", "\u{3164}")
+  cards = [Card { ..fixtures.card(reader, [1]), id: 2 }]
+  text = json.encode(Loose { name: "Old", books: [fixtures.book(1, "Emma")], cards, last_id: 2 })
+  shop = restore(empty, text) else panic("it was sound when it was made")
+  expect shop.cards == cards
+
+  // No new card can have such a name, and a blank form isn't taken for that reader's.
+  expect shop.problem_filing(fixtures.card(reader, [1])) == :unsigned
+  expect shop.other_cards_by(fixtures.card("", [])) == []
+}

@@ -2,7 +2,7 @@
 import text_search
 import ./books { Book, Shelf, in_title_order }
 import ./links { Links }
-import ./names { name_key }
+import ./names { as_seen, name_key }
 
 // Customers only see books that are linked. In a young shop, the others would spell out the
 // lists of its first few readers.
@@ -16,7 +16,7 @@ pub fn on_display(catalog: [Book], links: Links) -> List<Book> {
 // Returns the books whose title or author has each word that was typed. Titles that begin with
 // those words come first.
 pub fn search(catalog: [Book], typed: Str) -> List<Book> {
-  words = text_search.fold(typed).split(' ').list().map(word => name_key(word))
+  words = text_search.fold(as_seen(typed)).split(' ').list().map(word => name_key(word))
   found = catalog.filter(book => {
     name = name_key("{book.title} {book.author}")
     words.all(word => name.contains(word))

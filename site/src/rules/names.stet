@@ -2,21 +2,41 @@
 import text_search
 import unicode
 
-// Returns what's left of a name without its capitals, accents, spaces and punctuation, since
-// nobody signs two cards in quite the same way.
-pub fn name_key(name: Str) -> Text {
-  var key = ""
-  for letter in text_search.fold(name).chars {
-    if unicode.is_word_char(letter) and letter != '_' { key.push_char(letter) }
+// Returns the text in its composed form, without the characters that can't be seen. Those go first,
+// since one can stand between a letter and its mark.
+pub fn as_seen(text: Str) -> Text {
+  var seen = ""
+  for letter in text.chars {
+    if not unicode.is_default_ignorable(letter) { seen.push_char(letter) }
   }
 
-  key
+  unicode.nfc(seen)
+}
+
+// Returns what's left of a name without its capitals, accents, spaces and punctuation, since
+// nobody signs two cards in quite the same way.
+pub fn name_key(name: Str) -> Text { letters_of(as_seen(name)) }
+
+// Whether a card that's already filed can have this name. An earlier version took an emoji alone
+// for one, if it had an unseen mark. All such cards count as one reader's.
+pub fn is_signature(name: Str) -> Bool {
+  not name_key(name).is_empty() or not letters_of(name).is_empty()
+}
+
+fn letters_of(text: Str) -> Text {
+  var letters = ""
+  for letter in text_search.fold(text).chars {
+    if unicode.is_word_char(letter) and letter != '_' { letters.push_char(letter) }
+  }
+
+  letters
 }
 
 // The same for a title, where a sign that's read aloud counts too, as in C and C++.
 pub fn title_key(title: Str) -> Text {
-  var key = name_key(title)
-  for sign in title.chars {
+  seen = as_seen(title)
+  var key = letters_of(seen)
+  for sign in seen.chars {
     if sign is '+' | '#' | '$' | '£' | '€' | '%' | '=' | '¼'..='¾' { key.push_char(sign) }
   }
 
@@ -26,7 +46,8 @@ pub fn title_key(title: Str) -> Text {
 // The title's key, and its key without a leading article if it has one. Two titles that share one
 // of these might be one book's.
 pub fn loose_keys(title: Str) -> List<Text> {
-  words = unicode.words(title)
+  seen = as_seen(title)
+  words = unicode.words(seen)
   has_article = words.size > 1 and title_key(words[0]) is "the" | "a" | "an"
   if has_article { [title_key(title), title_key(words[1..].join(" "))] } else { [title_key(title)] }
 }
@@ -61,7 +82,7 @@ pub fn outline_of(words: [Text]) -> List<Text> {
 
 pub fn words_of(name: Str) -> List<Text> {
   unicode
-    .split_where(name, it => it is ',' | '.' | '，' | '．')
+    .split_where(as_seen(name), it => it is ',' | '.' | '，' | '．')
     .flat_map(part => unicode.words(part))
     .map(word => word_key(word))
     .filter(key => not key.is_empty())

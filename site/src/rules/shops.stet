@@ -117,6 +117,10 @@ pub fn Shop.problem_filing(self, card: Card) -> CardProblem? {
 
 pub fn card_problem(card: Card) -> CardProblem? {
   if name_key(card.reader).is_empty() { return :unsigned }
+  listing_problem(card)
+}
+
+pub fn listing_problem(card: Card) -> CardProblem? {
   if card.loved.is_empty() and card.gave_up.is_empty() { return :empty }
   if card.loved.any(book => card.gave_up.has(book)) { return :contradictory }
   none
@@ -126,6 +130,7 @@ pub fn Shop.book(self, id: BookId) -> Book? { @books.first_where(it => it.id == 
 
 pub fn Shop.other_cards_by(self, card: Card) -> List<Card> {
   reader = name_key(card.reader)
+  if reader.is_empty() { return [] }
   @cards.filter(other => other.id != card.id and name_key(other.reader) == reader)
 }
 

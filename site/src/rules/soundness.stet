@@ -1,8 +1,8 @@
 // What has to be true of a shop, and the test of it for one that comes from outside.
 import ./books { Book, BookId }
-import ./names { name_key }
+import ./names { is_signature }
 import ./regulars { Card }
-import ./shops { Shop, Stack, card_problem, highest_id }
+import ./shops { Shop, Stack, highest_id, listing_problem }
 
 pub spec fn is_sound(shop: Shop) -> Bool {
   0 <= shop.last_id <= highest_id
@@ -26,7 +26,7 @@ pub spec fn have_own_ids(cards: [Card], last_id: Int) -> Bool {
 }
 
 pub spec fn is_sound_card(card: Card, stock: [Book]) -> Bool {
-  not name_key(card.reader).is_empty()
+  is_signature(card.reader)
     and not (card.loved.is_empty() and card.gave_up.is_empty())
     and (every book in card.loved { not card.gave_up.has(book) })
     and is_sound_list(card.loved, stock)
@@ -97,7 +97,8 @@ fn inspect_ids(cards: [Card], last_id: Int) -> Bool {
 }
 
 fn inspect_card(card: Card, known: Set<BookId>) -> Bool {
-  card_problem(card) is none
+  is_signature(card.reader)
+    and listing_problem(card) is none
     and are_distinct(card.loved)
     and card.loved.all(id => known.has(id))
     and are_distinct(card.gave_up)

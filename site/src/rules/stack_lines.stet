@@ -1,7 +1,7 @@
 // Reads the lines of a pasted stack, before anything is known of the shop.
 import unicode
 import ./books { Shelf }
-import ./names { name_key }
+import ./names { as_seen, name_key }
 
 pub table Fault | message: Str {
   no_reader     | "It has no reader."
@@ -70,5 +70,5 @@ fn read_line(number: Int, cells: [Text], reader_above: Str) -> Line {
 }
 
 fn is_verdict(cell: Str) -> Bool {
-  unicode.words(unicode.lower(cell)).join(" ") is "loved" | "gave up"
+  unicode.words(unicode.lower(as_seen(cell))).join(" ") is "loved" | "gave up"
 }

@@ -65,6 +65,7 @@ test "in whichever cell a verdict lands, it's filed as it says or its line is a 
     ("Gave \u{a0}Up", false),
     ("loved", true),
     ("LoVeD", true),
+    ("\u{200e}Loved", true),
   )
 
   // The shop has the first with an author and the second without, and lacks the third.
