@@ -1,10 +1,12 @@
 // Names and titles that look the same are the same, however they're spelled in Unicode.
 import test_tabs { css, role }
+import unicode
 import ../rules/backups
 import ../rules/fixtures { card, shop_of }
-import ../small_shop { open_shop }
+import ../small_shop { open_shop, pick }
 import ./clerk {
-  choose_file, enter_card, figures, file_stack, open_empty_desk, preview_stack, totals, unlock,
+  choose_file, row_of, enter_card, figures, file_stack, open_empty_desk, preview_stack, totals,
+  unlock,
 }
 
 with test_tabs
@@ -49,4 +51,29 @@ test "cards that are already in the box count by the same rule, and their backup
   choose_file(other, backups.write(shop))
   other.click("Replace")
   expect totals(other) == ["3", "2", "0 of 2", "0"]
+}
+
+test "two entries that the shop has for one title stay, and can be corrected, until they're merged" {
+  set_time_limit(120s)
+  (title, twin) = ("채식주의자", unicode.nfd("채식주의자"))
+  cards = [card("Ann", [1]), card("Bo", [2])]
+  tab = open_shop(shop_of("Shop", [title, twin], cards, code: "4321"))
+  unlock(tab)
+  preview_stack(tab, "Cy | {twin}")
+  expect tab.texts(css(".mistakes li"))
+    == ["Line 1: Several books have this title, so it needs an author."]
+  file_stack(tab, "Cy | {twin} | Han Kang")
+  expect totals(tab) == ["3", "3", "0 of 2", "0"]
+
+  for target in [role(:tab, "Books"), css("[aria-label='Correct {twin}']")] { tab.click(target) }
+
+  tab.type("Author", "Han Kang")
+  tab.click("Save the book")
+  expect tab.count(css("dialog")) == 0 and tab.is_visible("Han Kang")
+
+  tab.click(css("[aria-label='Correct {title}']"))
+  tab.click("Merge into another book")
+  pick(tab, "The entry to keep", title)
+  tab.click("Merge")
+  expect totals(tab)[2] == "0 of 1" and row_of(tab, twin) == ["Han Kang", "Other", "3", "0", "0"]
 }

@@ -247,9 +247,14 @@ pub table BookProblem | message: Str {
 
 pub fn Shop.book_problem(self, book: Book) -> BookProblem? {
   if book.title.is_blank() { return :untitled }
-  if @books.any(other => other.id != book.id and is_same_book(book, other)) { return :repeated }
+  if @books.any(other => other.id != book.id and @comes_to_repeat(book, other)) { return :repeated }
   if @last_id >= highest_id and @book(book.id) is none { return :no_room }
   none
+}
+
+// Two entries that are already the same can still be corrected, until they're merged.
+fn Shop.comes_to_repeat(self, book: Book, other: Book) -> Bool {
+  is_same_book(book, other) and not (@book(book.id) is some(saved) and is_same_book(saved, other))
 }
 
 // A second entry would split a book's readers, so it takes a different author to make one.

@@ -107,3 +107,11 @@ test "none of a stack is filed if any of it has a problem, or there's no room fo
   seen = copy shop
   expect not shop.put_stack(seen, stack) and shop == seen
 }
+
+test "a correction can't make a new repeat, though it can leave one that the shop already has" {
+  shop = fixtures.shop_of("Test", ["Emma", "Emma\u{fe0f}", "Dune"], [])
+  expect shop.book_problem(Book { ..shop.books[1], shelf: :classics }) is none
+  expect shop.book_problem(Book { ..shop.books[1], title: "Dune" }) == :repeated
+  expect shop.book_problem(Book { ..shop.books[2], title: "Emma" }) == :repeated
+  expect shop.book_problem(fixtures.book(unsaved, "Dune\u{fe0f}")) == :repeated
+}
