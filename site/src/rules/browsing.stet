@@ -2,7 +2,7 @@
 import text_search
 import ./books { Book, Shelf, in_title_order }
 import ./links { Links }
-import ./names { as_seen, name_key }
+import ./names { as_seen, name_key, title_key }
 
 // Customers only see books that are linked. In a young shop, the others would spell out the
 // lists of its first few readers.
@@ -16,6 +16,15 @@ pub fn on_display(catalog: [Book], links: Links) -> List<Book> {
 // Returns the books whose title or author has each word that was typed. Titles that begin with
 // those words come first.
 pub fn search(catalog: [Book], typed: Str) -> List<Book> {
+  claim every book in result { catalog.has(book) }
+
+  // Enter takes the first, so no other book may come before one whose whole title was typed.
+  claim every later, book in result {
+    if not typed.is_blank() and title_key(book.title) == title_key(typed) {
+      every earlier in 0..later { title_key(result[earlier].title) == title_key(typed) }
+    }
+  }
+
   words = text_search.fold(as_seen(typed)).split(' ').list().map(word => name_key(word))
   found = catalog.filter(book => {
     name = name_key("{book.title} {book.author}")

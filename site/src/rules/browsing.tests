@@ -33,3 +33,33 @@ test "a book is daunting once several readers have given up on it for good" {
   expect titles(most_daunting(few, links, 9)) == ["Moby-Dick", "Jane Eyre"]
   expect links.gave_up_on(few[2].id) == 5
 }
+
+type Piece = Int where 0 <= it < 10
+
+const pieces: List<Text> = ["I", "t", "T", "a", ", ", " ", "+", "?", "\u{fe0f}", "김"]
+
+fn spelled(parts: [Piece; 3]) -> Text { parts.map(it => pieces[it]).join("") }
+
+test "a whole title is found first, and the rest by the start of a title and then by title" (
+  written: List<([Piece; 3], [Piece; 3])>,
+) {
+  catalog = List.filled_by(
+    written.size,
+    i => fixtures.book(i + 1, spelled(written[i].0), spelled(written[i].1)),
+  )
+  for typed in catalog.map(it => it.title).filter(it => not it.is_blank()) {
+    found = search(catalog, typed)
+    exact = catalog.filter(it => title_key(it.title) == title_key(typed))
+    expect found[..exact.size].sorted_by(it => Int(it.id)) == exact
+
+    others = in_title_order(found[exact.size..])
+    expect titles(found[exact.size..])
+      == titles(others.filter(it => name_key(it.title).starts_with(name_key(typed))))
+        + titles(others.filter(it => not name_key(it.title).starts_with(name_key(typed))))
+  }
+}
+
+test "with nothing typed, a title that has no letters keeps its place" {
+  catalog = [fixtures.book(1, "…"), fixtures.book(2, "Emma")]
+  expect titles(search(catalog, "")) == ["Emma", "…"] and titles(search(catalog, "…"))[0] == "…"
+}
