@@ -13,8 +13,8 @@ pub fn on_display(catalog: [Book], links: Links) -> List<Book> {
   in_title_order(catalog.filter(book => links.is_linked(book.id)))
 }
 
-// Returns the books whose title or author has each word that was typed. Titles that begin with
-// those words come first.
+// Returns the books whose title or author has each word that was typed. Titles that are just
+// what was typed come first, and then those that begin with it.
 pub fn search(catalog: [Book], typed: Str) -> List<Book> {
   claim every book in result { catalog.has(book) }
 
@@ -32,7 +32,14 @@ pub fn search(catalog: [Book], typed: Str) -> List<Book> {
   })
 
   start = name_key(typed)
-  found.sorted_by(book => (not name_key(book.title).starts_with(start), book.title[..]))
+  whole: Text? = if typed.is_blank() { none } else { title_key(typed) }
+  found.sorted_by(
+    book => (
+      whole != title_key(book.title),
+      not name_key(book.title).starts_with(start),
+      book.title[..],
+    )
+  )
 }
 
 // Returns well-linked books to start from, taking one from each shelf in turn.
