@@ -1,5 +1,6 @@
-import test_tabs { BrowserTab, css }
-import ../desk/clerk { file_stack, open_empty_desk, unlock }
+import random
+import test_tabs { BrowserTab, css, open_tab, role, wait }
+import ../desk/clerk { ask_to_merge, file_stack, open_empty_desk, unlock }
 import ../small_shop { pick }
 
 with test_tabs
@@ -47,4 +48,92 @@ test "a rejected book is still rejected once its stack is taken back and filed a
   tab.click(each("Bring back Kim", "New customer"))
   expect ask_for_the_path(tab) == ["Emma", "Kim", "Ulysses"] and pile(tab) == []
   expect tab.texts(css(".hop .readers")) == ["3 readers loved both", "3 readers loved both"]
+}
+
+const fans = ["Ann", "Bo", "Cy"]
+
+fn enter(desk: BrowserTab, book: Str) {
+  file_stack(desk, fans.map(it => "{it} | Emma\n| {book}").join("\n"))
+}
+
+fn take_out(desk: BrowserTab, title: Str) {
+  if desk.is_visible("Take back the stack") { return take_back(desk) }
+  desk.click(role(:tab, "Cards"))
+  for fan in fans { remove(desk, "{fan}'s card") }
+
+  desk.click(role(:tab, "Books"))
+  remove(desk, title)
+}
+
+fn remove(desk: BrowserTab, name: Str) {
+  wait(1s)  // Two quick presses in one place would be taken for a double click.
+  desk.click("Remove {name}")
+  desk.click(css("dialog button", text: "Remove"))
+}
+
+fn save_book(desk: BrowserTab, button: Str, title: Str) {
+  for target in [role(:tab, "Books"), button] { desk.click(target) }
+
+  desk.type("Title", title)
+  desk.click("Save the book")
+}
+
+// The shop has Emma and Dune, and one more book that's linked to Emma, where the customer stands.
+fn open_desk_and_customer(book: Str) -> (BrowserTab, BrowserTab) {
+  desk = open_empty_desk()
+  file_stack(desk, ["Di", "Ed", "Flo"].map(it => "{it} | Emma\n| Dune").join("\n"))
+  enter(desk, book)
+  tab = open_tab("/")
+  tab.click("Start from Emma")
+  (desk, tab)
+}
+
+fn is_offered(tab: BrowserTab, title: Str) -> Bool { tab.texts(css(".next-book h3")).has(title) }
+
+test "whatever the desk does to a book, it's offered just when the customer hasn't rejected it" {
+  set_time_limit(300s)
+  var rng = random.new(each(0..6)), title = "Kim"
+  (desk, tab) = open_desk_and_customer(title)
+  tab.click("Not for me: Kim")
+
+  // The titles that books had as they were rejected, and those of them that this entry stands for.
+  var refused = Set.of([title]), behind = Set.of([title])
+  for _ in 0..10 {
+    wait(1s)
+    other: Text = ["Kim", "Kym", "Kip"].filter(it => it != title)[rng.below(2)]
+    match rng.below(8) {
+      0..=2 => {
+        take_out(desk, title)
+        if rng.chance(0.5) { title = other }
+        enter(desk, title)
+        behind = Set()
+      }
+      3..=4 => {
+        save_book(desk, "Correct {title}", other)
+        title = other
+      }
+      5 => {
+        save_book(desk, "Add a book", other)
+        ask_to_merge(desk, title, other)
+        desk.click("Merge")
+        desk.type(css("input[type=search]"), "")
+        title = other
+        if not behind.is_empty() { refused.add(title) }
+      }
+      _ if behind.is_empty() => {
+        tab.click("Not for me: {title}")
+        refused.add(title)
+      }
+      else => {
+        tab.click("Bring back {title}")
+        refused = refused.difference(behind)
+        behind = Set()
+      }
+    }
+
+    if refused.has(title) { behind.add(title) }
+    if rng.chance(0.3) { tab.reload() }
+    expect is_offered(tab, title) == behind.is_empty() and is_offered(tab, "Dune")
+    expect pile(tab) == if behind.is_empty() { [] } else { [title] }
+  }
 }
