@@ -26,6 +26,8 @@ pub spec fn have_own_ids(cards: [Card], last_id: Int) -> Bool {
 }
 
 pub spec fn is_sound_card(card: Card, stock: [Book]) -> Bool {
+  opaque  // Most proofs only pass this along, and are slowed by looking into names.
+
   is_signature(card.reader)
     and not (card.loved.is_empty() and card.gave_up.is_empty())
     and (every book in card.loved { not card.gave_up.has(book) })
