@@ -13,7 +13,7 @@ live departures = storage.slot("departures", 0)
 // It changes in every tab when the customer leaves, so that their screens can start afresh.
 pub live number = @departures.value
 
-pub live visit = @saved.value
+pub live visit = @saved.value.among(display.catalog)
 pub live wanted = display.catalog.filter(book => not @visit.rejected.has(book.id))
 
 pub live trail_steps = steps_along(display.web, @visit.trail)
@@ -35,12 +35,15 @@ pub fn set_pace(stones: Int) { @pace = stones }
 
 pub fn make(move: Move) {
   if move is :start(_) | :set_familiar(_) | :set_daunting(_) { @pace = none }
-  @saved.change(it => it.make(move))
+  stock = copy display.catalog
+  @saved.change(it => it.make_among(stock, move))
 }
 
-// A book that they rejected mustn't come back under its other title.
-pub fn carry_rejection(merge: Merge) {
-  @saved.change(it => if it.rejected.has(merge.gone) { it.make(:reject(merge.kept)) })
+// The desk calls this before a book is corrected or removed, while it can still be recognized.
+pub fn keep_rejections(stock: [Book]) { @saved.change(it => it.recognize(stock)) }
+
+pub fn carry_rejection(stock: [Book], merge: Merge) {
+  @saved.change(it => it.follow_merge(stock, merge))
 }
 
 pub fn leave() {

@@ -137,3 +137,32 @@ test "whatever the desk does to a book, it's offered just when the customer hasn
     expect pile(tab) == if behind.is_empty() { [] } else { [title] }
   }
 }
+
+test "a book that's entered again stays rejected when it's corrected or merged" {
+  set_time_limit(120s)
+  (desk, tab) = open_desk_and_customer("Kim | Kipling")
+  tab.click("Not for me: Kim")
+  take_back(desk)
+  enter(desk, "KIM | kipling")
+  if each(true, false) {
+    save_book(desk, "Correct KIM", "Kip")
+  } else {
+    save_book(desk, "Add a book", "Kip")
+    ask_to_merge(desk, "KIM", "Kip")
+    desk.click("Merge")
+  }
+
+  expect tab.texts(css(".next-book h3")) == ["Dune"] and pile(tab) == ["Kip"]
+}
+
+test "a rejection that an earlier version saved outlasts removing the book" {
+  set_time_limit(120s)
+  (desk, tab) = open_desk_and_customer("Kim")
+  desk.store(:local, "visit", `{"trail": [1], "rejected": [6]}`)
+  desk.reload()
+  unlock(desk)
+  take_out(desk, "Kim")
+  enter(desk, "Kim")
+  tab.reload()
+  expect tab.texts(css(".next-book h3")) == ["Dune"] and pile(tab) == ["Kim"]
+}

@@ -1,6 +1,7 @@
 // Adding a book to the shop, or correcting one.
 import icons { Icon }
 import widgets/dialog
+import ../customer/customer
 import ../parts/cover { Cover }
 import ../parts/drawings { drawing_of }
 import ../rules/books { Book, BookId, Shelf }
@@ -24,6 +25,7 @@ pub view BookDialog(edit draft: Book, on.saved: BookId, on.merged: Merge, on.clo
   fn submit() {
     @has_tried = true
     if @problem is not none { return }
+    customer.keep_rejections(store.shop.books)
     id = store.put_book(copy @tidy) else return
     on.saved(id)
     on.close()

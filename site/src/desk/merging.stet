@@ -96,7 +96,7 @@ fn merge_books(seen: Shop, merge: Merge) -> Bool {
     return false
   }
 
-  customer.carry_rejection(merge)
+  customer.carry_rejection(seen.books, merge)
   if store.is_saved { toasts.show("The two entries are merged.", kind: :success) }
   true
 }

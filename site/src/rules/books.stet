@@ -1,6 +1,7 @@
 // The books that the shop knows of.
 import json { Json }
 import ./emblems { Emblem }
+import ./names { name_key, title_key }
 
 pub type BookId = distinct Int
 
@@ -24,6 +25,13 @@ pub data Book is Json {
   shelf: Shelf,
   emblem: Emblem = :book,
   note: Text = "",
+}
+
+// What a book is known by when it's entered again, and so gets a new id.
+pub data Identity is Json { title: Text, author: Text }
+
+pub fn Book.identity(self) -> Identity {
+  Identity { title: title_key(@title), author: name_key(@author) }
 }
 
 // A shop's books are entered as its cards list them, so their own order, or that of their ids,
