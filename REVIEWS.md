@@ -1,5 +1,9 @@
 # Reviews
 
+These describe the code as it was. Since then, the first review's bugs 1 and 4 and question 1, and
+the second's bugs 1 and 2 and question 16's exact title, have been fixed. The owner has accepted the
+rest, and README.md gives those that could hurt as limits.
+
 ## 2027-01-08, at 0970b0d
 
 I drove the built page in Chromium. Each case below starts from a new shop with no books, unless it
