@@ -1,29 +1,7 @@
-import test_tabs { BrowserTab, css, open_tab }
-import ./small_shop { locked_books, open_shop, pick, small_books }
+import test_tabs { css, open_tab }
+import ./small_shop { open_shop, small_books }
 
 with test_tabs
-
-fn tour(tab: BrowserTab) {
-  tab.click("Start from Emma")
-  tab.click("Go on to Rebecca")
-  tab.click("Plan a path from here")
-  pick(tab, "To a book you mean to read", "ulysses")
-  expect tab.texts(css(".place h2")) == ["Rebecca", "Dubliners", "Ulysses"]
-  tab.click("Bookseller")
-}
-
-test "no screen that a customer can reach names a reader, or a book that only two listed" {
-  shop = locked_books()
-  secrets = shop.cards.map(card => card.reader) + ["Secret"]
-  tab = open_shop(shop)
-  always(() => not tells(tab.screen(), secrets), () => tour(tab))
-
-  tab.type("Desk code", "4321")
-  tab.click("Unlock")
-  expect tells(tab.screen(), secrets)
-}
-
-fn tells(screen: Str, secrets: [Text]) -> Bool { secrets.any(secret => screen.contains(secret)) }
 
 test "every screen fits a small phone" {
   set_time_limit(120s)

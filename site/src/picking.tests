@@ -1,12 +1,13 @@
 // Wherever a book is picked by typing, Enter takes the one whose whole title was typed.
 import test_tabs { BrowserTab, css, role }
-import ./desk/clerk { begin_merge, file_stack, open_empty_desk }
+import ./desk/clerk { begin_merge, file_stack, open_desk }
+import ./rules/fixtures { empty_shop }
 import ./small_shop { pick }
 
 with test_tabs
 
 fn open_short_titles() -> BrowserTab {
-  tab = open_empty_desk()
+  tab = open_desk(empty_shop())
   titles = "It\n| I, Tituba\n| Ada\n| A Dance with Dragons"
   file_stack(tab, "Ann Orr | {titles}\nBo Chan | {titles}\nCy Diaz | {titles}")
   tab

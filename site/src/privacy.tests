@@ -1,11 +1,11 @@
 // Whatever has happened, a customer sees no reader's name and no book that isn't linked.
 import json
-import random { Rng }
+import random
 import test_tabs { BrowserTab, css, open_tab, role, wait }
+import ./customer/patron { path_shown }
 import ./desk/clerk { ask_to_merge, begin_merge, enter_card, file_stack, preview_stack, unlock }
 import ./rules/books { Book, BookId }
 import ./rules/fixtures { club, shop_of }
-import ./rules/regulars { Card }
 import ./rules/shops { Shop }
 import ./shopper { any_shop, book_count, do_something, linked_to }
 import ./small_shop { locked_books, open_shop, pick }
@@ -19,6 +19,26 @@ fn tells(tab: BrowserTab, secrets: [Text]) -> Bool {
   screen = tab.screen().lower_ascii()
   secrets.any(secret => screen.contains(secret.lower_ascii()))
     or tab.count(css(selectors.join(", "))) > 0
+}
+
+fn tour(tab: BrowserTab) {
+  tab.click("Start from Emma")
+  tab.click("Go on to Rebecca")
+  tab.click("Plan a path from here")
+  pick(tab, "To a book you mean to read", "ulysses")
+  expect path_shown(tab) == ["Rebecca", "Dubliners", "Ulysses"]
+  tab.click("Bookseller")
+}
+
+test "no screen that a customer can reach names a reader, or a book that only two listed" {
+  shop = locked_books()
+  secrets = shop.cards.map(card => card.reader) + ["Secret"]
+  tab = open_shop(shop)
+  always(() => not tells(tab, secrets), () => tour(tab))
+
+  tab.type("Desk code", "4321")
+  tab.click("Unlock")
+  expect tells(tab, secrets)
 }
 
 fn is_unlinked(shop: Shop, book: Book) -> Bool { linked_to(shop, Int(book.id)).is_empty() }

@@ -4,13 +4,13 @@ import ./desk/clerk {
   ask_to_merge, choose_file, enter_card, file_stack, found_shop, open_desk, totals, unlock,
 }
 import ./desk/jobs { begin, finish, tiny_shop }
-import ./small_shop { locked_books, open_shop, saved_shop }
+import ./small_shop { locked_books, saved_shop, small_books }
 
 with test_tabs
 
 // A test can't kill the browser, but only this area outlasts that.
 test "a filed card is kept where a crash can't take it" {
-  tab = open_desk()
+  tab = open_desk(small_books())
   enter_card(tab, "Ivy", ["emma"])
   expect tab.stored(:unsent, "shop") is some(text) and text.contains("Ivy")
 }
@@ -89,8 +89,7 @@ test "no job at the sample's desk clears that warning, or brings one, even in a 
 }
 
 test "a tab that slept with the real shop saves that over the damage, and has nothing to warn of" {
-  tab = open_shop(tiny_shop())
-  unlock(tab)
+  tab = open_desk(tiny_shop())
   tab.store(:unsent, "shop", "scribble", is_heard: false)
   enter_card(tab, "Ivy", ["emma"])
   tab.reload()

@@ -1,6 +1,7 @@
 import test_tabs { BrowserTab, css, open_tab, wait }
 import ../rules/fixtures { club, shop_of }
 import ../small_shop { open_shop, pick, small_books }
+import ./patron { path_shown, pile, plan }
 
 with test_tabs
 
@@ -43,7 +44,7 @@ test "pressing a rejected book asks, and steps on to it if it's brought back" {
   tab.click(dot("Jane Eyre"))
   expect tab.is_visible("You said that Jane Eyre isn't for you. Bring it back?")
   tab.click("Cancel")
-  expect tab.stored(:local, "visit") == before and tab.texts(css(".pile s")) == ["Jane Eyre"]
+  expect tab.stored(:local, "visit") == before and pile(tab) == ["Jane Eyre"]
 
   for target in [dot("Jane Eyre"), "Bring it back"] { tab.click(target) }
 
@@ -67,18 +68,11 @@ test "a book that's brought back on the other maps starts a trail, or ends a pat
   expect tab.texts(css(place)) == ["Rebecca"]
 }
 
-fn open_path_to_ulysses(width: Int) -> BrowserTab {
-  tab = open_tab("/")
-  tab.resize(width, 800)
-  tab.click("Stepping stones")
-  pick(tab, "From a book you know", "pride and prejudice")
-  pick(tab, "To a book you mean to read", "ulysses")
-  tab
-}
-
 test "no count on the map touches a title or a dot" {
   set_time_limit(120s)
-  tab = open_path_to_ulysses(each(1280, 390))
+  tab = open_tab("/")
+  tab.resize(each(1280, 390), 800)
+  plan(tab, "pride and prejudice", "ulysses")
   expect tab.texts(css(".tally")) == ["10", "6", "9", "9"]
   others = tab.bounding_boxes(css(".star text, .star circle"))
   expect others.size > 2 * 68
@@ -108,8 +102,10 @@ fn expect_readable(tab: BrowserTab, titles: [Text]) {
 
 test "a path's titles can be read on any screen, and give way to the others as the map zooms in" {
   set_time_limit(120s)
-  tab = open_path_to_ulysses(390)
-  titles = tab.texts(css(".place h2"))
+  tab = open_tab("/")
+  tab.resize(390, 800)
+  plan(tab, "pride and prejudice", "ulysses")
+  titles = path_shown(tab)
   expect titles.size == 5
   for width in [390, 1600, 1000, 340] {
     tab.resize(width, 800)

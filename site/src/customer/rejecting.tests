@@ -1,7 +1,9 @@
 import random
 import test_tabs { BrowserTab, css, open_tab, role, wait }
-import ../desk/clerk { ask_to_merge, file_stack, open_empty_desk, unlock }
+import ../desk/clerk { ask_to_merge, file_stack, open_desk, take_back, unlock }
+import ../rules/fixtures { empty_shop }
 import ../small_shop { pick }
+import ./patron { path_shown, pile, plan }
 
 with test_tabs
 
@@ -12,30 +14,19 @@ fn stack_with(stone: Str) -> Text {
   (near + far).join("\n")
 }
 
-fn ask_for_the_path(tab: BrowserTab) -> List<Text> {
-  tab.click("Stepping stones")
-  pick(tab, "From a book you know", "Emma")
-  pick(tab, "To a book you mean to read", "Ulysses")
-  tab.texts(css(".place h2"))
-}
-
-fn pile(tab: BrowserTab) -> List<Text> { tab.texts(css(".pile s")) }
-
-fn take_back(tab: BrowserTab) {
-  for label in ["Take back the stack", "Take it back"] { tab.click(label) }
-}
-
 test "a rejected book is still rejected once its stack is taken back and filed again" {
   set_time_limit(120s)
-  tab = open_empty_desk()
+  tab = open_desk(empty_shop())
   file_stack(tab, stack_with("Kim"))
-  expect ask_for_the_path(tab) == ["Emma", "Kim", "Ulysses"]
+  plan(tab, "Emma", "Ulysses")
+  expect path_shown(tab) == ["Emma", "Kim", "Ulysses"]
   tab.click("Not for me: Kim")
   unlock(tab)
   take_back(tab)
   file_stack(tab, stack_with("Kim"))
   for _ in 0..2 {
-    expect ask_for_the_path(tab) == ["Emma", "Ulysses"] and pile(tab) == ["Kim"]
+    plan(tab, "Emma", "Ulysses")
+    expect path_shown(tab) == ["Emma", "Ulysses"] and pile(tab) == ["Kim"]
     expect tab.is_visible("Every way there goes through a book that you've rejected.")
     tab.click("Wander")
     pick(tab, "A book you love", "Emma")
@@ -46,7 +37,8 @@ test "a rejected book is still rejected once its stack is taken back and filed a
 
   tab.click("Stepping stones")
   tab.click(each("Bring back Kim", "New customer"))
-  expect ask_for_the_path(tab) == ["Emma", "Kim", "Ulysses"] and pile(tab) == []
+  plan(tab, "Emma", "Ulysses")
+  expect path_shown(tab) == ["Emma", "Kim", "Ulysses"] and pile(tab) == []
   expect tab.texts(css(".hop .readers")) == ["3 readers loved both", "3 readers loved both"]
 }
 
@@ -80,7 +72,7 @@ fn save_book(desk: BrowserTab, button: Str, title: Str) {
 
 // The shop has Emma and Dune, and one more book that's linked to Emma, where the customer stands.
 fn open_desk_and_customer(book: Str) -> (BrowserTab, BrowserTab) {
-  desk = open_empty_desk()
+  desk = open_desk(empty_shop())
   file_stack(desk, ["Di", "Ed", "Flo"].map(it => "{it} | Emma\n| Dune").join("\n"))
   enter(desk, book)
   tab = open_tab("/")

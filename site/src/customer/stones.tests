@@ -1,16 +1,9 @@
 import test_tabs { BrowserTab, css }
 import ../rules/fixtures { club, shop_of }
 import ../small_shop { open_shop, pick, small_books, small_titles }
+import ./patron { path_shown, plan }
 
 with test_tabs
-
-fn plan(tab: BrowserTab, from: Str, to: Str) {
-  tab.click("Stepping stones")
-  pick(tab, "From a book you know", from)
-  pick(tab, "To a book you mean to read", to)
-}
-
-fn titles(tab: BrowserTab) -> List<Text> { tab.texts(css(".place h2")) }
 
 fn has_counts(tab: BrowserTab, counts: [Int]) -> Bool {
   tab.texts(css(".hop .readers")) == counts.map(count => "{count} readers loved both")
@@ -23,7 +16,8 @@ test "a path sets out from the customer's favorite, with the exact count on each
   expect tab.is_visible("Now choose where you'd like to end up.")
   tab.click(css(".bank-choice:last-child button", text: "Ulysses"))
   expect tab.is_visible("2 stepping stones will get you there.")
-  expect titles(tab) == ["Emma", "Rebecca", "Dubliners", "Ulysses"] and has_counts(tab, [6, 5, 4])
+  expect path_shown(tab) == ["Emma", "Rebecca", "Dubliners", "Ulysses"]
+    and has_counts(tab, [6, 5, 4])
   expect tab.texts(css(".put-off")) == ["3 regulars gave up on it"]
 }
 
@@ -31,18 +25,19 @@ test "each rejected stone is gone round, until there's no way left" {
   tab = open_shop(small_books())
   plan(tab, "emma", "ulysses")
   tab.click("Not for me: Rebecca")
-  expect titles(tab) == ["Emma", "Dune", "Circe", "Dubliners", "Ulysses"]
+  expect path_shown(tab) == ["Emma", "Dune", "Circe", "Dubliners", "Ulysses"]
   expect has_counts(tab, [4, 4, 3, 4])
   tab.click("Not for me: Circe")
-  expect titles(tab) == ["Emma", "Hype", "Dubliners", "Ulysses"] and has_counts(tab, [12, 12, 4])
+  expect path_shown(tab) == ["Emma", "Hype", "Dubliners", "Ulysses"]
+    and has_counts(tab, [12, 12, 4])
   tab.click("1 stone")
-  expect titles(tab) == ["Emma", "Hype", "Ulysses"] and has_counts(tab, [12, 4])
+  expect path_shown(tab) == ["Emma", "Hype", "Ulysses"] and has_counts(tab, [12, 4])
   expect tab.is_visible("1 stepping stone will get you there, but it takes a leap.")
   tab.click("Not for me: Hype")
   expect tab.is_visible("Every way there goes through a book that you've rejected.")
-  expect titles(tab) == ["Emma", "Ulysses"] and has_counts(tab, [])
+  expect path_shown(tab) == ["Emma", "Ulysses"] and has_counts(tab, [])
   tab.click("Bring back Rebecca")
-  expect titles(tab) == ["Emma", "Rebecca", "Dubliners", "Ulysses"]
+  expect path_shown(tab) == ["Emma", "Rebecca", "Dubliners", "Ulysses"]
 }
 
 test "a book that was rejected while wandering isn't a stone, until there's a new customer" {
@@ -50,10 +45,10 @@ test "a book that was rejected while wandering isn't a stone, until there's a ne
   tab.click("Start from Emma")
   tab.click("Not for me: Rebecca")
   plan(tab, "emma", "ulysses")
-  expect titles(tab) == ["Emma", "Dune", "Circe", "Dubliners", "Ulysses"]
+  expect path_shown(tab) == ["Emma", "Dune", "Circe", "Dubliners", "Ulysses"]
   tab.click("New customer")
   plan(tab, "emma", "ulysses")
-  expect titles(tab) == ["Emma", "Rebecca", "Dubliners", "Ulysses"]
+  expect path_shown(tab) == ["Emma", "Rebecca", "Dubliners", "Ulysses"]
 }
 
 test "rejecting a stone takes it off the trail too, and says so" {
@@ -80,7 +75,7 @@ test "a stone says how many fans of the book before gave up on it" {
   cards = small_books().cards + club("Joycean", 5, [4, 9])
   tab = open_shop(shop_of("Shop", small_titles + ["Wake"], cards))
   plan(tab, "dubliners", "wake")
-  expect titles(tab) == ["Dubliners", "Ulysses", "Wake"] and has_counts(tab, [4, 5])
+  expect path_shown(tab) == ["Dubliners", "Ulysses", "Wake"] and has_counts(tab, [4, 5])
   expect tab.texts(css(".put-off")) == ["3 who loved the one before gave up on it"]
 }
 
@@ -100,7 +95,7 @@ test "naming a rejected book as one end doesn't quietly make it a stone again" {
   pick(tab, "From a book you know", "rebecca")
   tab.press("escape")
   pick(tab, "From a book you know", "emma")
-  expect titles(tab) == ["Emma", "Dune", "Circe", "Dubliners", "Ulysses"]
+  expect path_shown(tab) == ["Emma", "Dune", "Circe", "Dubliners", "Ulysses"]
 }
 
 test "a rejected book can be chosen by name, once the customer has said to bring it back" {

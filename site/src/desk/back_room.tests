@@ -3,15 +3,14 @@ import test_tabs { BrowserTab, css, open_tab, role }
 import ../rules/backups
 import ../rules/fixtures { Damage, Loose, book, spoil }
 import ../rules/shops { unsaved }
-import ../small_shop { locked_books, open_shop, pick, small_books }
-import ./clerk { choose_file, enter_card, totals, unlock }
+import ../small_shop { locked_books, pick, small_books }
+import ./clerk { choose_file, enter_card, open_desk, totals, type_new_code, unlock }
 import ./jobs
 
 with test_tabs
 
 fn open_back_room() -> BrowserTab {
-  tab = open_shop(locked_books())
-  unlock(tab)
+  tab = open_desk(locked_books())
   enter_card(tab, "Ivy", ["emma"])
   tab.click("Back room")
   tab
@@ -41,8 +40,7 @@ test "a file that isn't a backup changes nothing" {
 test "changing the code keeps the cards" {
   tab = open_back_room()
   tab.click("Change them")
-  for field in ["Desk code", "The code again"] { tab.type(field, "9999") }
-
+  type_new_code(tab, "9999")
   tab.click("Save")
   tab.click("Wander")
   unlock(tab)
@@ -71,8 +69,7 @@ test "the desk says when the saved shop can't be read" {
 fn open_stale_desk() -> BrowserTab {
   var shop = locked_books()
   _ = shop.put_book(book(unsaved, "Typo"))
-  tab = open_shop(shop)
-  unlock(tab)
+  tab = open_desk(shop)
   pick(tab, "Loved", "typo")
   shop.remove_book(shop.books[shop.books.size - 1].id)
   tab.store(:unsent, "shop", json.encode(shop), is_heard: false)

@@ -1,4 +1,5 @@
 import test_tabs { BrowserTab, css }
+import ../small_shop { small_books }
 import ./clerk { open_desk, totals }
 
 with test_tabs
@@ -9,14 +10,14 @@ fn look_up(tab: BrowserTab, words: Str) {
 }
 
 test "the box lists a reader's cards, newest first, and marks the repeats" {
-  tab = open_desk()
+  tab = open_desk(small_books())
   look_up(tab, "bo 2")
   expect tab.texts(css(".titles")) == ["", "Ulysses", "Rebecca · Dubliners · Hype", ""]
   expect tab.texts(css("tr:has(.badge) .titles")) == ["", "Ulysses"]
 }
 
 test "a correction changes the counts, unless it's canceled" {
-  tab = open_desk()
+  tab = open_desk(small_books())
   look_up(tab, "cy 1")
   for ending in ["Cancel", "File the card"] {
     tab.click("Correct Cy 1's card")
@@ -31,7 +32,7 @@ test "a correction changes the counts, unless it's canceled" {
 }
 
 test "removing a card breaks the link that needed it, and a trail ends there" {
-  tab = open_desk()
+  tab = open_desk(small_books())
   tab.click("Wander")
   tab.click("Start from Dune")
   for title in ["Circe", "Dubliners", "Hype"] { tab.click("Go on to {title}") }

@@ -2,13 +2,13 @@ import json
 import test_tabs { BrowserTab, css, open_tab, wait }
 import ../rules/fixtures { card, shop_of }
 import ../rules/shops { Shop }
-import ../small_shop { open_shop, pick, saved_shop }
+import ../small_shop { pick, saved_shop, small_books }
 import ./clerk { enter_card, open_desk, totals, unlock }
 
 with test_tabs
 
 test "a duplicate card links nothing, and a third reader's card does" {
-  tab = open_desk()
+  tab = open_desk(small_books())
   expect totals(tab) == ["35", "30", "7 of 8", "12"]
   tab.type("Reader's name", " gus-0")
   expect tab.has_text(css(".repeat"), "Gus 0 already has 2 cards.")
@@ -25,7 +25,7 @@ test "a duplicate card links nothing, and a third reader's card does" {
 }
 
 test "a card with a mistake isn't filed, and is kept while a customer is served" {
-  tab = open_desk()
+  tab = open_desk(small_books())
   tab.click("File the card")
   expect tab.is_visible("A card needs a name, so that its reader only counts once.")
   enter_card(tab, "Ivy", [])
@@ -40,7 +40,7 @@ test "a card with a mistake isn't filed, and is kept while a customer is served"
 }
 
 test "a title that was typed and never picked isn't silently left off the card" {
-  tab = open_desk()
+  tab = open_desk(small_books())
   tab.type("Reader's name", "Ivy")
   pick(tab, "Loved", "emma")
   tab.type("Loved", "dun")
@@ -50,7 +50,7 @@ test "a title that was typed and never picked isn't silently left off the card" 
 }
 
 test "two tabs can both enter cards, and neither loses the other's" {
-  (first, second) = (open_desk(), open_tab("/"))
+  (first, second) = (open_desk(small_books()), open_tab("/"))
   second.click("Bookseller")
   second.type("Reader's name", "Jo")
   enter_card(first, "Ivy", ["emma"])
@@ -59,7 +59,7 @@ test "two tabs can both enter cards, and neither loses the other's" {
 }
 
 test "a card that the browser can't save isn't called filed, and isn't lost" {
-  tab = open_desk()
+  tab = open_desk(small_books())
   tab.set_storage_full(true)
   enter_card(tab, "Ivy", ["emma"])
   expect not tab.is_visible("The card is filed.")
@@ -74,19 +74,13 @@ fn shop_with(readers: [Str]) -> Shop {
   shop_of("Shop", ["Dune", "Emma"], readers.map(it => card(it, [1, 2])), code: "4321")
 }
 
-fn open_desk_with(readers: [Str]) -> BrowserTab {
-  tab = open_shop(shop_with(readers))
-  unlock(tab)
-  tab
-}
-
 // The readers that the desk is asking about.
 fn asked(tab: BrowserTab) -> List<Text> { tab.texts(css(".like-names li")) }
 
 fn answer(tab: BrowserTab, label: Str) { tab.click(css(".like-names button", text: label)) }
 
 test "one regular who signs in three ways makes no link" {
-  tab = open_desk_with([])
+  tab = open_desk(shop_with([]))
   enter_card(tab, "Jo Lee", ["dune", "emma"])
   expect asked(tab) == []
   for name in ["Lee, Jo", "J. Lee"] {
@@ -101,7 +95,7 @@ test "one regular who signs in three ways makes no link" {
 }
 
 test "the bookseller can cancel, or say that it's someone else, who isn't asked about again" {
-  tab = open_desk_with(["Jo Lee", "Jim Lee"])
+  tab = open_desk(shop_with(["Jo Lee", "Jim Lee"]))
   enter_card(tab, "J.Lee", ["dune", "emma"])
   expect asked(tab) == ["Jo Lee", "Jim Lee"]
   answer(tab, "Cancel")
@@ -136,7 +130,7 @@ test "the desk asks about like names, and no others" {
     ("Member 1", []),
   )
 
-  tab = open_desk_with(["Jo Lee", "Member 12", "Zoë O'Neil"])
+  tab = open_desk(shop_with(["Jo Lee", "Member 12", "Zoë O'Neil"]))
   enter_card(tab, name, ["dune"])
   expect asked(tab) == like and totals(tab)[0] == if like.is_empty() { "4" } else { "3" }
 }
@@ -148,7 +142,7 @@ fn correct_name(tab: BrowserTab, was: Str, name: Str) {
 }
 
 test "a correction is asked about too, and the lock leaves its question unanswered" {
-  tab = open_desk_with(["Jo Lee", "Bo Chan"])
+  tab = open_desk(shop_with(["Jo Lee", "Bo Chan"]))
   correct_name(tab, "Jo Lee", "Lee, Jo")
   expect tab.count(css("dialog")) == 0
   correct_name(tab, "Bo Chan", "J. Lee")
@@ -166,7 +160,7 @@ test "a correction is asked about too, and the lock leaves its question unanswer
 }
 
 test "keys that close the question file nothing, and leave the correction open" {
-  tab = open_desk_with(["Jo Lee", "Bo Chan"])
+  tab = open_desk(shop_with(["Jo Lee", "Bo Chan"]))
   correct_name(tab, "Bo Chan", "J. Lee")
   tab.press(each("enter", "escape"))
   expect asked(tab) == [] and tab.value(css("dialog label input")) == "J. Lee"
@@ -174,7 +168,7 @@ test "keys that close the question file nothing, and leave the correction open" 
 }
 
 test "an answer doesn't cover a reader that another tab has filed meanwhile" {
-  tab = open_desk_with(["Jo Lee"])
+  tab = open_desk(shop_with(["Jo Lee"]))
   enter_card(tab, "J. Lee", ["dune"])
   tab.store(
     :unsent,
@@ -187,7 +181,7 @@ test "an answer doesn't cover a reader that another tab has filed meanwhile" {
 }
 
 test "choosing a name that another tab has since corrected doesn't bring it back" {
-  tab = open_desk_with(["Jo Lee"])
+  tab = open_desk(shop_with(["Jo Lee"]))
   enter_card(tab, "J. Lee", ["dune"])
   tab.store(:unsent, "shop", json.encode(shop_with(["Lee, Jo"])), is_heard: each(true, false))
   answer(tab, "Jo Lee")
@@ -195,17 +189,17 @@ test "choosing a name that another tab has since corrected doesn't bring it back
 }
 
 test "for a name that's in the box, the desk advises something that makes another" {
-  tab = open_desk_with(["Dana"])
+  tab = open_desk(shop_with(["Dana"]))
   tab.type("Reader's name", "Dan A.")
   expect tab.has_text(css(".repeat"), "If this is someone else, add a surname or a number.")
 }
 
 test "the new card's form advises entering several at a sitting" {
-  expect open_desk().is_visible("For privacy, enter several cards at a sitting.")
+  expect open_desk(small_books()).is_visible("For privacy, enter several cards at a sitting.")
 }
 
 test "correcting a card that another tab has removed files it again, and asks as a new one would" {
-  tab = open_desk_with(["Jim Lee", "J. Lee"])
+  tab = open_desk(shop_with(["Jim Lee", "J. Lee"]))
   tab.click("Correct J. Lee's card")
   tab.store(:unsent, "shop", json.encode(shop_with(["Jim Lee"])), is_heard: each(true, false))
   tab.click(css("dialog button", text: "File the card"))

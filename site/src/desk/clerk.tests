@@ -1,11 +1,18 @@
 // What the desk's tests do again and again.
-import test_tabs { BrowserTab, css, role }
-import ../rules/fixtures { jo_lees_shop, shop_of }
-import ../small_shop { open_shop, pick, small_books }
+import test_tabs { BrowserTab, css, open_tab, role }
+import ../rules/shops { Shop }
+import ../small_shop { open_shop, pick }
 
-pub fn open_desk() -> BrowserTab {
-  tab = open_shop(small_books())
-  tab.click("Bookseller")
+pub fn open_desk(shop: Shop, browser: Str = "tab") -> BrowserTab {
+  tab = open_shop(shop, browser: browser)
+  if shop.code is some(code) { unlock(tab, code) } else { tab.click("Bookseller") }
+  tab
+}
+
+// Opens the same shop's desk in another tab.
+pub fn open_second_desk() -> BrowserTab {
+  tab = open_tab("/")
+  unlock(tab)
   tab
 }
 
@@ -34,20 +41,12 @@ pub fn file_stack(tab: BrowserTab, text: Str) {
   tab.click("File the stack")
 }
 
+pub fn take_back(tab: BrowserTab) {
+  for label in ["Take back the stack", "Take it back"] { tab.click(label) }
+}
+
 // The cards to file and to skip, and the new readers, links and books.
 pub fn figures(tab: BrowserTab) -> List<Text> { tab.texts(css(".figures dd")) }
-
-pub fn open_empty_desk() -> BrowserTab {
-  tab = open_shop(shop_of("Shop", [], [], code: "4321"))
-  unlock(tab)
-  tab
-}
-
-pub fn open_jo_lees_desk() -> BrowserTab {
-  tab = open_shop(jo_lees_shop())
-  unlock(tab)
-  tab
-}
 
 // Asks a customer's screen, and comes back to the desk.
 pub fn readers_between(tab: BrowserTab, from: Str, to: Str) -> List<Text> {
@@ -85,10 +84,13 @@ pub fn ask_to_merge(tab: BrowserTab, gone: Str, kept: Str) {
   pick(tab, "The entry to keep", kept)
 }
 
+pub fn type_new_code(tab: BrowserTab, code: Str) {
+  for field in ["Desk code", "The code again"] { tab.type(field, code) }
+}
+
 pub fn found_shop(tab: BrowserTab) {
   tab.click("Start your own shop")
   tab.type("Shop's name", "Owl")
-  for field in ["Desk code", "The code again"] { tab.type(field, "4321") }
-
+  type_new_code(tab, "4321")
   tab.click("Open the shop")
 }

@@ -1,18 +1,12 @@
-import test_tabs { BrowserTab, css, wait }
-import ../small_shop { open_shop, saved_shop }
-import ./clerk { unlock }
+import test_tabs { css, wait }
+import ../small_shop { saved_shop }
+import ./clerk { open_desk, unlock }
 import ./jobs { Job, begin, finish, tiny_shop }
 
 with test_tabs
 
-fn open_tiny_desk(browser: Str = "tab") -> BrowserTab {
-  tab = open_shop(tiny_shop(), browser: browser)
-  unlock(tab)
-  tab
-}
-
 test "a correction is still there after the desk has locked itself" {
-  tab = open_tiny_desk()
+  tab = open_desk(tiny_shop())
   begin(tab, :correction)
   wait(4m)
   unlock(tab)
@@ -20,7 +14,7 @@ test "a correction is still there after the desk has locked itself" {
 }
 
 test "the browser asks before losing a card that's half written, or that it couldn't save" {
-  tab = open_tiny_desk()
+  tab = open_desk(tiny_shop())
   tab.set_storage_full(true)
   begin(tab, :new_card)
   if each(false, true) { finish(tab, :new_card) }
@@ -39,12 +33,12 @@ fn written_jobs() -> List<Job> {
 test "any writing that the lock interrupts can be finished, and saves just the same" {
   set_time_limit(120s)
   job = each(written_jobs())
-  undisturbed = open_tiny_desk(browser: "other")
+  undisturbed = open_desk(tiny_shop(), browser: "other")
   begin(undisturbed, job)
   finish(undisturbed, job)
   chips = undisturbed.texts(css(".chip"))
 
-  tab = open_tiny_desk()
+  tab = open_desk(tiny_shop())
   begin(tab, job)
   wait(4m)
   expect tab.count(css("dialog, .chip")) == 0 and saved_shop(tab) != saved_shop(undisturbed)
@@ -56,7 +50,7 @@ test "any writing that the lock interrupts can be finished, and saves just the s
 test "the browser asks before a reload just when some writing is unsaved" {
   set_time_limit(120s)
   (job, is_finished) = (each(written_jobs()), each(false, true))
-  tab = open_tiny_desk()
+  tab = open_desk(tiny_shop())
   begin(tab, job)
   if is_finished { finish(tab, job) }
   tab.reload()

@@ -3,7 +3,7 @@ import test_tabs { BrowserTab, css, open_tab }
 import ../rules/backups
 import ../rules/fixtures { shop_of }
 import ../small_shop { locked_books, open_shop, pick, saved_shop }
-import ./clerk { choose_file, enter_card, totals, unlock }
+import ./clerk { choose_file, enter_card, open_desk, totals, type_new_code, unlock }
 import ./jobs { Job, begin, finish, tiny_shop }
 
 with test_tabs
@@ -46,8 +46,7 @@ test "a shop can start with no books, and a half-written card doesn't come with 
   tab.type("Shop's name", "Owl")
   tab.click("Open the shop")
   expect tab.is_visible("The code needs 4 characters or more.")
-  for field in ["Desk code", "The code again"] { tab.type(field, "4321") }
-
+  type_new_code(tab, "4321")
   tab.click("Open the shop")
   expect totals(tab) == ["0", "0", "0 of 0", "0"] and tab.value("Reader's name") == ""
 }
@@ -100,15 +99,13 @@ test "a restore doesn't take a card that was filed while it was asking" {
 
 test "no job that was begun in one shop changes the next, whether or not its tab has heard" {
   set_time_limit(300s)
-  other = open_shop(tiny_shop(), browser: "other")
-  unlock(other)
+  other = open_desk(tiny_shop(), browser: "other")
   replacing = each(Job.restore, Job.erase)
   begin(other, replacing)
   finish(other, replacing)
 
   (job, is_heard) = (each(Job.all), each(true, false))
-  tab = open_shop(tiny_shop())
-  unlock(tab)
+  tab = open_desk(tiny_shop())
   begin(tab, job)
   tab.store(:unsent, "shop", saved_shop(other), is_heard: is_heard)
   finish(tab, job)

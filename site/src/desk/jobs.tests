@@ -4,7 +4,7 @@ import ../rules/backups
 import ../rules/fixtures { card, shop_of }
 import ../rules/shops { Shop }
 import ../small_shop { pick }
-import ./clerk { ask_to_merge, choose_file, file_stack, preview_stack }
+import ./clerk { ask_to_merge, choose_file, file_stack, preview_stack, type_new_code }
 
 pub fn tiny_shop() -> Shop {
   shop_of("Tiny", ["Emma", "Dune", "Typo"], [card("Gus", [1, 2])], code: "4321")
@@ -53,7 +53,7 @@ pub fn begin(tab: BrowserTab, job: Job) {
     :book_merge => ask_to_merge(tab, "Dune", "Emma")
     :new_code => {
       tab.click("Change them")
-      for field in ["Desk code", "The code again"] { tab.type(field, "9999") }
+      type_new_code(tab, "9999")
     }
     :restore => choose_file(tab, backups.write(other_shop()))
     :erase => tab.click("Erase the shop")

@@ -1,7 +1,7 @@
 import random
 import test_tabs { BrowserTab, css, open_tab, role, wait }
 import ../small_shop { locked_books, open_shop }
-import ./clerk { found_shop, unlock }
+import ./clerk { found_shop, open_desk, type_new_code, unlock }
 
 with test_tabs
 
@@ -32,8 +32,7 @@ test "every way of leaving the desk locks it" {
 }
 
 test "the desk locks three minutes after the last touch, even in the middle of a question" {
-  tab = open_shop(locked_books())
-  unlock(tab)
+  tab = open_desk(locked_books())
   wait(2m)
   tab.click("Remove Gus 1's card")
   wait(170s)
@@ -46,8 +45,7 @@ test "the desk locks three minutes after the last touch, even in the middle of a
 }
 
 test "the desk stays open for someone who works in a dialog by keyboard" {
-  tab = open_shop(locked_books())
-  unlock(tab)
+  tab = open_desk(locked_books())
   tab.click("Correct Gus 1's card")
   for key in ["tab", "backspace"] {
     wait(2m)
@@ -157,8 +155,7 @@ test "changing the code at an open desk doesn't end a wait, but a new shop start
   guess(tab, 5)
   for label in ["Back room", "Change them"] { desk.click(label) }
 
-  for field in ["Desk code", "The code again"] { desk.type(field, "9999") }
-
+  type_new_code(desk, "9999")
   desk.click("Save")
   unlock(tab, "9999")
   expect not shows_cards(tab)
@@ -204,8 +201,7 @@ fn make(tab: BrowserTab, attempt: Attempt, submit: fn()) {
   if attempt == :setting_it {
     for label in ["Back room", "Change them"] { tab.click(label) }
 
-    for field in ["Desk code", "The code again"] { tab.type(field, "4321") }
-
+    type_new_code(tab, "4321")
     tab.click("Save")
   }
 

@@ -1,11 +1,11 @@
 import json
 import test_tabs { BrowserTab, css, open_tab, role, wait }
-import ../rules/fixtures { book, card, shop_of }
+import ../rules/fixtures { book, card, empty_shop, shop_of }
 import ../rules/regulars { Card }
 import ../small_shop { locked_books, open_shop, pick, saved_shop }
 import ./clerk {
-  ask_to_merge, begin_merge, choose_file, enter_card, file_stack, open_empty_desk, readers_between,
-  row_of, totals, unlock,
+  ask_to_merge, begin_merge, choose_file, enter_card, file_stack, open_desk, open_second_desk,
+  readers_between, row_of, totals, unlock,
 }
 
 with test_tabs
@@ -27,18 +27,13 @@ const split_stack = """
 const split_totals: List<Text> = ["7", "6", "0 of 3", "0"]
 const refusal = "The shop has just changed in another tab, so nothing was merged."
 
-// The shop that the owner gave for the cases of merging.
+// Middlemarch's readers are split between it and the misspelled Midlemarch, so neither is linked
+// to Emma until they're merged. Bo Chan has the two on separate cards.
 fn open_split_desk() -> BrowserTab {
-  tab = open_empty_desk()
+  tab = open_desk(empty_shop())
   file_stack(tab, split_stack)
   file_stack(tab, "Bo Chan | Midlemarch")
   expect totals(tab) == split_totals
-  tab
-}
-
-fn open_second_desk() -> BrowserTab {
-  tab = open_tab("/")
-  unlock(tab)
   tab
 }
 

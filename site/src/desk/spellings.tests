@@ -2,11 +2,10 @@
 import test_tabs { css, role }
 import unicode
 import ../rules/backups
-import ../rules/fixtures { card, shop_of }
-import ../small_shop { open_shop, pick }
+import ../rules/fixtures { card, empty_shop, shop_of }
+import ../small_shop { pick }
 import ./clerk {
-  choose_file, row_of, enter_card, figures, file_stack, open_empty_desk, preview_stack, totals,
-  unlock,
+  choose_file, enter_card, figures, file_stack, open_desk, preview_stack, row_of, totals,
 }
 
 with test_tabs
@@ -14,7 +13,7 @@ with test_tabs
 const heart = "\u{2764}\u{fe0f}"
 
 test "a decomposed name or title is nothing new in a stack, but another mark is" {
-  tab = open_empty_desk()
+  tab = open_desk(empty_shop())
   file_stack(tab, "김민수 | Emma\n| Kim\nBo Chan | Emma\n| Kim")
   name = "\u{1100}\u{1175}\u{11b7}\u{1106}\u{1175}\u{11ab}\u{1109}\u{116e}"
   preview_stack(tab, "{name} | Emma\n| Kim")
@@ -30,7 +29,7 @@ test "a decomposed name or title is nothing new in a stack, but another mark is"
 }
 
 test "an emoji after a name makes no new reader on the form" {
-  tab = open_empty_desk()
+  tab = open_desk(empty_shop())
   file_stack(tab, "Ann Orr | Emma\n| Kim\nBo Chan | Emma\n| Kim")
   tab.click(role(:tab, "Cards"))
   tab.type("Reader's name", "Ann Orr {heart}")
@@ -42,11 +41,10 @@ test "an emoji after a name makes no new reader on the form" {
 test "cards that are already in the box count by the same rule, and their backup is restored" {
   cards = ["Ann Orr", "Bo Chan", "Ann Orr {heart}"].map(it => card(it, [1, 2]))
   shop = shop_of("Shop", ["Emma", "Kim"], cards, code: "4321")
-  tab = open_shop(shop)
-  unlock(tab)
+  tab = open_desk(shop)
   expect totals(tab) == ["3", "2", "0 of 2", "0"] and tab.texts(css(".badge")) == ["Repeat"]
 
-  other = open_empty_desk()
+  other = open_desk(empty_shop())
   other.click("Back room")
   choose_file(other, backups.write(shop))
   other.click("Replace")
@@ -57,8 +55,7 @@ test "two entries that the shop has for one title stay, and can be corrected, un
   set_time_limit(120s)
   (title, twin) = ("채식주의자", unicode.nfd("채식주의자"))
   cards = [card("Ann", [1]), card("Bo", [2])]
-  tab = open_shop(shop_of("Shop", [title, twin], cards, code: "4321"))
-  unlock(tab)
+  tab = open_desk(shop_of("Shop", [title, twin], cards, code: "4321"))
   preview_stack(tab, "Cy | {twin}")
   expect tab.texts(css(".mistakes li"))
     == ["Line 1: Several books have this title, so it needs an author."]

@@ -1,10 +1,9 @@
 import json
 import test_tabs { BrowserTab, css, role }
-import ../rules/fixtures { card, jo_lees_shop, members_stack, plain_stack }
+import ../rules/fixtures { card, empty_shop, jo_lees_shop, members_stack, plain_stack }
 import ../small_shop { saved_shop }
 import ./clerk {
-  figures, file_stack, open_empty_desk, open_jo_lees_desk, preview_stack, readers_between, row_of,
-  totals, unlock,
+  figures, file_stack, open_desk, preview_stack, readers_between, row_of, totals, unlock,
 }
 
 with test_tabs
@@ -12,7 +11,7 @@ with test_tabs
 fn cells(tab: BrowserTab, row: Str) -> List<Text> { tab.texts(css("tbody tr:{row} td")) }
 
 test "a stack is previewed, and then filed just as the preview said" {
-  tab = open_jo_lees_desk()
+  tab = open_desk(jo_lees_shop())
   preview_stack(tab, plain_stack.replace("|", each("|", "\t")))
   expect figures(tab) == ["2", "0", "2", "1", "2"] and totals(tab)[0] == "1"
   expect tab.texts(css(".outcome td"))
@@ -32,7 +31,7 @@ test "a stack is previewed, and then filed just as the preview said" {
 }
 
 test "every mistake is listed with its line, and nothing can be filed" {
-  tab = open_jo_lees_desk()
+  tab = open_desk(jo_lees_shop())
   preview_stack(tab, """
     | Dune
     Bo Chan | Emma | | liked
@@ -51,7 +50,7 @@ test "every mistake is listed with its line, and nothing can be filed" {
 }
 
 test "a verdict that's one cell early is a mistake, and is filed as it says once it's moved" {
-  tab = open_empty_desk()
+  tab = open_desk(empty_shop())
   file_stack(tab, "Ann Orr | Emma\n| Ulysses")
   stack = """
     Reader | Title | Verdict
@@ -76,7 +75,7 @@ test "a verdict that's one cell early is a mistake, and is filed as it says once
 }
 
 test "a stack that has been edited isn't filed until it's previewed again" {
-  tab = open_jo_lees_desk()
+  tab = open_desk(jo_lees_shop())
   preview_stack(tab, "Bo | Kim")
   tab.type("A stack of cards", "Bo | Kim\nCy | Kim")
   expect tab.is_disabled("File the stack")
@@ -88,7 +87,7 @@ test "a stack that has been edited isn't filed until it's previewed again" {
 
 test "after another tab's change it needs a fresh preview, whether or not this tab has heard" {
   is_heard = each(true, false)
-  tab = open_jo_lees_desk()
+  tab = open_desk(jo_lees_shop())
   preview_stack(tab, plain_stack)
   var changed = jo_lees_shop()
   expect changed.put_card(card("Bo Chan", [3]))
@@ -104,7 +103,7 @@ test "after another tab's change it needs a fresh preview, whether or not this t
 }
 
 test "a stack that the browser can't save isn't called filed, and its text stays" {
-  tab = open_jo_lees_desk()
+  tab = open_desk(jo_lees_shop())
   tab.set_storage_full(true)
   file_stack(tab, plain_stack)
   expect not tab.is_visible("The stack is filed.") and tab.value("A stack of cards") == plain_stack
@@ -119,7 +118,7 @@ test "a stack that the browser can't save isn't called filed, and its text stays
 
 test "a thousand cards are previewed and filed" {
   set_time_limit(120s)
-  tab = open_jo_lees_desk()
+  tab = open_desk(jo_lees_shop())
   preview_stack(tab, members_stack(1000))
   expect figures(tab) == ["1,000", "0", "1,000", "5,000", "1,007"]
   tab.click("File the stack")
@@ -128,7 +127,7 @@ test "a thousand cards are previewed and filed" {
 }
 
 test "the Tab key moves on to a line's next cell" {
-  tab = open_jo_lees_desk()
+  tab = open_desk(jo_lees_shop())
   preview_stack(tab, "Bo")
   tab.press_in("A stack of cards", "tab")
   tab.paste("A stack of cards", "Kim")
@@ -137,7 +136,7 @@ test "the Tab key moves on to a line's next cell" {
 
 test "the last of many mistakes, or of many new books, can be reached" {
   set_time_limit(120s)
-  tab = open_jo_lees_desk()
+  tab = open_desk(jo_lees_shop())
   preview_stack(tab, "Bo\n".repeat(500))
   expect tab.is_visible("500 mistakes")
   for _ in 0..3 { tab.scroll_by(css(".mistakes"), 0.0, 20_000.0) }

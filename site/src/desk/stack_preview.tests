@@ -1,7 +1,7 @@
-import test_tabs { BrowserTab, css, open_tab, role }
-import ../rules/fixtures { plain_stack }
+import test_tabs { BrowserTab, css, role }
+import ../rules/fixtures { jo_lees_shop, plain_stack }
 import ./clerk {
-  enter_card, figures, open_jo_lees_desk, preview_stack, readers_between, totals, unlock,
+  enter_card, figures, open_desk, open_second_desk, preview_stack, readers_between, totals, unlock,
 }
 
 with test_tabs
@@ -19,7 +19,7 @@ fn answer(tab: BrowserTab, subject: Str, choice: Str) {
 const like_names = "Lee, Jo | Dune\n| Emma\nBo Chan | Dune\n| Emma\nB. Chan | Dune\n| Emma"
 
 test "the desk asks about each like name, and an answer can be changed" {
-  tab = open_jo_lees_desk()
+  tab = open_desk(jo_lees_shop())
   preview_stack(tab, like_names)
   expect unanswered(tab) == ["Line 1: Lee, Jo", "Line 5: B. Chan"]
   expect choices(tab, "Lee, Jo") == ["Jo Lee", "Someone else"]
@@ -38,7 +38,7 @@ test "the desk asks about each like name, and an answer can be changed" {
 }
 
 test "the answers outlast the lock, and end once the stack is filed" {
-  tab = open_jo_lees_desk()
+  tab = open_desk(jo_lees_shop())
   preview_stack(tab, like_names)
   answer(tab, "Lee, Jo", "Jo Lee")
   tab.click("Lock the desk")
@@ -59,7 +59,7 @@ test "the desk asks about each like title, and not again once a line is mended" 
   stack =
     "Bo Chan | Hobbit\nCy Diaz | The Hobbit | Tolkien\nDi Fox | Emma | Kaoru Mori\nEd Gray | Emma"
   subjects = ["Hobbit", "The Hobbit, by Tolkien", "Emma, by Kaoru Mori"]
-  tab = open_jo_lees_desk()
+  tab = open_desk(jo_lees_shop())
   preview_stack(tab, stack)
   expect unanswered(tab) == List.filled_by(3, i => "Line {i + 1}: {subjects[i]}")
   expect tab.count(css(".mistakes")) == 0
@@ -81,7 +81,7 @@ test "the desk asks about each like title, and not again once a line is mended" 
 }
 
 test "a like name that another tab files meanwhile is asked about before the stack is filed" {
-  tab = open_jo_lees_desk()
+  tab = open_desk(jo_lees_shop())
   preview_stack(tab, plain_stack)
   expect tab.screen().contains("Bo Chan")
   tab.click("Lock the desk")
@@ -90,8 +90,7 @@ test "a like name that another tab files meanwhile is asked about before the sta
   expect tab.value("A stack of cards") == plain_stack
   tab.click("Preview the stack")
 
-  other = open_tab("/")
-  unlock(other)
+  other = open_second_desk()
   enter_card(other, "Chan, Bo", ["dune"])
   expect tab.is_disabled("File the stack")
   tab.click("Preview the stack")

@@ -1,18 +1,18 @@
 import test_tabs { css, role }
-import ../small_shop { pick }
+import ../small_shop { pick, small_books }
 import ./clerk { open_desk, row_of, totals }
 
 with test_tabs
 
 test "the list of books counts readers and not cards" {
-  tab = open_desk()
+  tab = open_desk(small_books())
   tab.click(role(:tab, "Books"))
   expect row_of(tab, "Ulysses") == ["", "Other", "4", "3", "2"]
   expect row_of(tab, "Secret") == ["", "Other", "2", "0", "0"]
 }
 
 test "a title that the shop lacks is added without leaving the card" {
-  tab = open_desk()
+  tab = open_desk(small_books())
   tab.type("Reader's name", "Ivy")
   pick(tab, "Loved", "Oops")
   tab.click("Cancel")
@@ -28,7 +28,7 @@ test "a title that the shop lacks is added without leaving the card" {
 }
 
 test "a corrected book keeps its links" {
-  tab = open_desk()
+  tab = open_desk(small_books())
   tab.click(role(:tab, "Books"))
   tab.click("Correct Emma")
   tab.type("Title", "dune")
@@ -44,7 +44,7 @@ test "a corrected book keeps its links" {
 }
 
 test "only a book that's on no card can be removed" {
-  tab = open_desk()
+  tab = open_desk(small_books())
   tab.click(role(:tab, "Books"))
   tab.click("Add a book")
   tab.type("Title", "Typo")

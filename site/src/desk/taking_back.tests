@@ -3,19 +3,17 @@ import test_tabs { BrowserTab, css, role, wait }
 import ../rules/fixtures { card, jo_lees_shop, plain_stack }
 import ../rules/shops { Shop }
 import ../small_shop { pick, saved_shop }
-import ./clerk { enter_card, figures, file_stack, open_jo_lees_desk, preview_stack, totals, unlock }
+import ./clerk {
+  enter_card, figures, file_stack, open_desk, preview_stack, take_back, totals, unlock,
+}
 
 with test_tabs
 
 fn is_offered(tab: BrowserTab) -> Bool { tab.is_visible("Take back the stack") }
 
-fn take_back(tab: BrowserTab) {
-  for label in ["Take back the stack", "Take it back"] { tab.click(label) }
-}
-
 test "a stack can be taken back after the lock, filed again, and then only adds what's new" {
   set_time_limit(120s)
-  tab = open_jo_lees_desk()
+  tab = open_desk(jo_lees_shop())
   expect not is_offered(tab)
   file_stack(tab, plain_stack)
   expect tab.is_visible("The last stack added 2 cards and 2 books.")
@@ -41,7 +39,7 @@ test "a stack can be taken back after the lock, filed again, and then only adds 
 }
 
 test "filing the same stack again changes nothing, so the first can still be taken back" {
-  tab = open_jo_lees_desk()
+  tab = open_desk(jo_lees_shop())
   file_stack(tab, plain_stack)
   before = saved_shop(tab)
   file_stack(tab, plain_stack)
@@ -51,7 +49,7 @@ test "filing the same stack again changes nothing, so the first can still be tak
 }
 
 test "the stack stays if the question is declined, or left until the desk locks" {
-  tab = open_jo_lees_desk()
+  tab = open_desk(jo_lees_shop())
   file_stack(tab, plain_stack)
   for label in ["Take back the stack", "Cancel", "Take back the stack"] { tab.click(label) }
 
@@ -67,7 +65,7 @@ test "the stack stays if the question is declined, or left until the desk locks"
 
 test "taking back never takes a card that another tab filed while it was asking" {
   is_heard = each(true, false)
-  tab = open_jo_lees_desk()
+  tab = open_desk(jo_lees_shop())
   file_stack(tab, plain_stack)
   filed = saved_shop(tab)
   tab.click("Take back the stack")
@@ -83,7 +81,7 @@ test "taking back never takes a card that another tab filed while it was asking"
 }
 
 test "a book that's taken back is left off a half-written card, and no later book gets its place" {
-  tab = open_jo_lees_desk()
+  tab = open_desk(jo_lees_shop())
   file_stack(tab, "Bo | Kim")
   tab.click(role(:tab, "Cards"))
   pick(tab, "Loved", "kim")

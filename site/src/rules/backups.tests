@@ -1,5 +1,5 @@
 import ../sample/sample
-import ./books { Book, BookId }
+import ./books { BookId }
 import ./fixtures { Damage, FewBooks, Loose, spoil }
 import ./regulars { Card }
 import ./shops { unsaved }

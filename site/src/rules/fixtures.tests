@@ -56,7 +56,9 @@ pub fn shop_of(name: Str, titles: [Text], cards: [Card], code: Text? = none) -> 
   Shop(name, stock, List.filled_by(cards.size, i => Card { ..cards[i], id: i + 1 }), code: code)
 }
 
-// The shop and the stacks that the owner gave as cases of pasting.
+pub fn empty_shop() -> Shop { shop_of("Shop", [], [], code: "4321") }
+
+// It has one reader and three books with authors, for a stack's names and titles to be like.
 pub fn jo_lees_shop() -> Shop {
   stock = [
     book(1, "Dune", "Frank Herbert"),
@@ -67,6 +69,8 @@ pub fn jo_lees_shop() -> Shop {
   Shop("Shop", stock, [Card { ..card("Jo Lee", [1, 2]), id: 4 }], code: "4321")
 }
 
+// In Jo Lee's shop, it needs no answers. It adds two readers, Ulysses and Piranesi, and links Dune
+// with Emma. Capitals vary, each reader comes up twice, and Cy both gives up on Dune and loves it.
 pub const plain_stack = """
   Reader | Title | Author | Verdict | Shelf
   Bo Chan | dune
