@@ -1,6 +1,6 @@
-// Wherever a book is picked by typing, Enter takes the one whose whole title was typed.
+// What's offered wherever a book is picked by typing, and which of those Enter takes.
 import test_tabs { BrowserTab, css, role }
-import ./desk/clerk { begin_merge, file_stack, open_desk }
+import ./desk/clerk { begin_merge, file_stack, open_desk, unlock }
 import ./rules/fixtures { empty_shop }
 import ./small_shop { pick }
 
@@ -41,4 +41,20 @@ test "the entry to keep in a merge is the one whose title was typed" {
   begin_merge(tab, "A Dance with Dragons")
   pick(tab, "The entry to keep", "it")
   expect tab.is_visible("Merge “A Dance with Dragons” into “It”?")
+}
+
+test "a search or a card offers the first forty matches, and a merge offers more" {
+  set_time_limit(120s)
+  titles = List.filled_by(45, i => "Tale {101 + i}")
+  tab = open_desk(empty_shop())
+  cards = ["Ann Orr", "Bo Chan", "Cy Diaz"].map(it => "{it} | {titles.join("\n| ")}")
+  file_stack(tab, cards.join("\n"))
+  tab.click("Wander")
+  expect offers(tab, "A book you love", "Tale") == titles[..40]
+
+  unlock(tab)
+  expect offers(tab, "Loved", "Tale") == titles[..40] + ["Add “Tale” as a new book"]
+  tab.press("escape")
+  begin_merge(tab, "Tale 101")
+  expect tab.texts(css(".merging [role=option]")) == titles[1..]
 }

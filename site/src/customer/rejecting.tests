@@ -1,29 +1,30 @@
 import random
 import test_tabs { BrowserTab, css, open_tab, role, wait }
-import ../desk/clerk { ask_to_merge, file_stack, open_desk, take_back, unlock }
-import ../rules/fixtures { empty_shop }
+import ../desk/clerk {
+  ask_to_merge, choose_file, file_stack, open_desk, take_back, totals, type_new_code, unlock,
+}
+import ../rules/fixtures { empty_shop, kim_stack }
 import ../small_shop { pick }
 import ./patron { path_shown, pile, plan }
 
 with test_tabs
 
-// Kim is the only way from Emma to Ulysses.
-fn stack_with(stone: Str) -> Text {
-  near = ["Ann Orr", "Bo Chan", "Cy Diaz"].map(it => "{it} | Emma\n| {stone}")
-  far = ["Di Fox", "Ed Gray", "Flo Hart"].map(it => "{it} | {stone}\n| Ulysses")
-  (near + far).join("\n")
-}
-
-test "a rejected book is still rejected once its stack is taken back and filed again" {
-  set_time_limit(120s)
+// Ends back at the desk.
+fn file_and_reject_kim() -> BrowserTab {
   tab = open_desk(empty_shop())
-  file_stack(tab, stack_with("Kim"))
+  file_stack(tab, kim_stack())
   plan(tab, "Emma", "Ulysses")
   expect path_shown(tab) == ["Emma", "Kim", "Ulysses"]
   tab.click("Not for me: Kim")
   unlock(tab)
+  tab
+}
+
+test "a rejected book is still rejected once its stack is taken back and filed again" {
+  set_time_limit(120s)
+  tab = file_and_reject_kim()
   take_back(tab)
-  file_stack(tab, stack_with("Kim"))
+  file_stack(tab, kim_stack())
   for _ in 0..2 {
     plan(tab, "Emma", "Ulysses")
     expect path_shown(tab) == ["Emma", "Ulysses"] and pile(tab) == ["Kim"]
@@ -40,6 +41,73 @@ test "a rejected book is still rejected once its stack is taken back and filed a
   plan(tab, "Emma", "Ulysses")
   expect path_shown(tab) == ["Emma", "Kim", "Ulysses"] and pile(tab) == []
   expect tab.texts(css(".hop .readers")) == ["3 readers loved both", "3 readers loved both"]
+}
+
+test "a restore starts a new customer" {
+  set_time_limit(120s)
+  tab = file_and_reject_kim()
+  for label in ["Back room", "Download a backup"] { tab.click(label) }
+
+  choose_file(tab, tab.downloads()[0].text())
+  for label in ["Replace", "Stepping stones"] { tab.click(label) }
+
+  expect path_shown(tab) == [] and tab.count(css(".pile")) == 0
+  plan(tab, "Emma", "Ulysses")
+  expect path_shown(tab) == ["Emma", "Kim", "Ulysses"]
+}
+
+test "a new name and code leave the desk open, and keep its card and the customer's rejection" {
+  set_time_limit(120s)
+  tab = file_and_reject_kim()
+  tab.type("Reader's name", "Gus Ito")
+  pick(tab, "Loved", "Emma")
+  for label in ["Back room", "Change them"] { tab.click(label) }
+
+  tab.type("Shop's name", "Owl")
+  type_new_code(tab, "9999")
+  expect tab.is_visible("Take back the stack")
+  tab.click("Save")
+  expect ["Owl", "Lock the desk"].all(it => tab.is_visible(it))
+  expect not tab.is_visible("Take back the stack")
+
+  tab.click(role(:tab, "Cards"))
+  expect tab.value("Reader's name") == "Gus Ito" and tab.texts(css(".chip")) == ["Emma ×"]
+  tab.click("File the card")
+  expect totals(tab)[..2] == ["7", "7"]
+  tab.click("Stepping stones")
+  expect pile(tab) == ["Kim"]
+}
+
+test "a corrected book and a new entry under its old title are rejected and brought back as one" {
+  set_time_limit(120s)
+  tab = file_and_reject_kim()
+  save_book(tab, "Correct Kim", "Kym")
+  file_stack(tab, kim_stack())
+  expect totals(tab) == ["12", "6", "4 of 4", "5"]
+  plan(tab, "Emma", "Ulysses")
+  expect path_shown(tab) == ["Emma", "Ulysses"] and pile(tab) == ["Kym", "Kim"]
+  tab.click("Bring back {each("Kim", "Kym")}")
+  expect path_shown(tab) == ["Emma", "Kim", "Ulysses"] and tab.count(css(".pile")) == 0
+}
+
+test "a saved visit still rejects a book that has since been filed again" {
+  set_time_limit(120s)
+  tab = open_desk(empty_shop())
+  file_stack(tab, kim_stack())
+  take_back(tab)
+  file_stack(tab, kim_stack())
+  tab.store(
+    :local,
+    "visit",
+    `{"trail":[1],"rejected":[2],"familiar":1,`
+      + `"reasons":[{"entry":2,"book":{"title":"kim","author":""}}]}`,
+  )
+
+  tab.reload()
+  plan(tab, "Emma", "Ulysses")
+  expect path_shown(tab) == ["Emma", "Ulysses"] and pile(tab) == ["Kim"]
+  tab.click("Bring back Kim")
+  expect path_shown(tab) == ["Emma", "Kim", "Ulysses"]
 }
 
 const fans = ["Ann", "Bo", "Cy"]

@@ -1,4 +1,4 @@
-import test_tabs { BrowserTab, css }
+import test_tabs { BrowserTab, css, open_tab }
 import ../rules/fixtures { club, shop_of }
 import ../small_shop { open_shop, pick, small_books, small_titles }
 import ./patron { path_shown, plan }
@@ -111,4 +111,25 @@ test "a rejected book can be chosen by name, once the customer has said to bring
   expect tab.is_visible("You said that Rebecca isn't for you. Bring it back?")
   tab.click("Bring it back")
   expect tab.texts(css(place)) == ["Rebecca"] and tab.count(css(".pile")) == 0
+}
+
+test "in the sample, a shorter path stays chosen until an end is picked again" {
+  set_time_limit(120s)
+  tab = open_tab("/")
+  tab.click("Stepping stones")
+  pick(tab, "From a book you know", "Pride and Prejudice")
+  expect not tab.is_visible("Print")
+  pick(tab, "To a book you mean to read", "Ulysses")
+  stones: List<Text> = ["The Remains of the Day", "Dubliners", "The Odyssey"]
+  expect tab.texts(css(".stone h2")) == stones and has_counts(tab, [10, 6, 9, 9])
+  expect tab.is_visible("Print")
+
+  tab.click("2 stones")
+  for _ in 0..2 {
+    expect tab.texts(css(".stone h2")) == stones[..2] and has_counts(tab, [10, 6, 7])
+    for screen in ["Wander", "Stepping stones"] { tab.click(screen) }
+  }
+
+  pick(tab, "To a book you mean to read", "Ulysses")
+  expect tab.texts(css(".stone h2")) == stones
 }

@@ -1,6 +1,7 @@
 import test_tabs { css, role }
+import ../rules/fixtures { empty_shop }
 import ../small_shop { pick, small_books }
-import ./clerk { open_desk, row_of, totals }
+import ./clerk { figures, file_stack, open_desk, preview_stack, row_of, totals }
 
 with test_tabs
 
@@ -53,4 +54,26 @@ test "only a book that's on no card can be removed" {
   tab.click("Remove Typo")
   tab.click(css("dialog button", text: "Remove"))
   expect totals(tab)[2] == "7 of 8"
+}
+
+test "a missing author matches any, both on the form and in a stack" {
+  set_time_limit(120s)
+  tab = open_desk(empty_shop())
+  file_stack(tab, "Ann Orr | Emma | Jane Austen\n| Kim")
+  for target in [role(:tab, "Books"), "Add a book"] { tab.click(target) }
+
+  for (title, author) in [("Emma", "?"), ("Kim", "Rudyard Kipling"), ("The Kim", "")] {
+    tab.type("Title", title)
+    tab.type("Author", author)
+    tab.click("Save the book")
+    expect tab.is_visible("The shop already has that book.") == (title != "The Kim")
+  }
+
+  expect tab.count(css("dialog")) == 0 and totals(tab)[2] == "0 of 3"
+  preview_stack(tab, "Bo Chan | Emma | ?\n| Kim | Rudyard Kipling")
+  expect tab.count(css(".questions")) == 0 and figures(tab) == ["1", "0", "1", "0", "0"]
+  for target in ["File the stack", role(:tab, "Books")] { tab.click(target) }
+
+  expect row_of(tab, "Emma") == ["Jane Austen", "Other", "2", "0", "0"]
+  expect row_of(tab, "Kim") == ["", "Other", "2", "0", "0"]
 }

@@ -84,6 +84,13 @@ pub const plain_stack = """
   | Dune
   """
 
+// Kim is the only way from Emma to Ulysses, and no book has an author.
+pub fn kim_stack() -> Text {
+  near = ["Ann Orr", "Bo Chan", "Cy Diaz"].map(it => "{it} | Emma\n| Kim")
+  far = ["Di Fox", "Ed Gray", "Flo Hart"].map(it => "{it} | Kim\n| Ulysses")
+  (near + far).join("\n")
+}
+
 // "Member n" loved the eight books from "Title n" on.
 pub fn members_stack(count: Int) -> Text {
   var text = ""
