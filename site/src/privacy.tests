@@ -3,12 +3,13 @@ import json
 import random
 import test_tabs { BrowserTab, css, open_tab, role, wait }
 import ./customer/patron { path_shown }
-import ./desk/clerk { ask_to_merge, begin_merge, enter_card, file_stack, preview_stack, unlock }
+import ./desk/clerk { open_desk, preview_stack, unlock }
+import ./desk/jobs { Job }
 import ./rules/books { Book, BookId }
-import ./rules/fixtures { club, shop_of }
+import ./rules/fixtures { card, club, shop_of }
 import ./rules/shops { Shop }
 import ./shopper { any_shop, book_count, do_something, linked_to }
-import ./small_shop { locked_books, open_shop, pick }
+import ./small_shop { locked_books, open_shop, pick, small_books, small_titles }
 
 with test_tabs
 
@@ -93,78 +94,30 @@ test "whatever a customer does, the screen tells no secret and doesn't depend on
   expect tells(tab, secrets)
 }
 
-// What the bookseller was doing when they left the desk.
-type Chore =
-  | writing
-  | picking
-  | filing
-  | looking_up
-  | renaming
-  | correcting
-  | removing
-  | asking
-  | pasting
-  | filing_a_stack
-  | choosing_an_entry
-  | merging
-
-fn begin(tab: BrowserTab, chore: Chore) {
-  match chore {
-    :writing => {
-      tab.type("Reader's name", "Gus 1")
-      if tab.count(css(".chip")) == 0 { pick(tab, "Gave up on", "secret") }
-    }
-    :picking => tab.type("Loved", "secret")
-    :filing => enter_card(tab, "Gus 0", ["secret"])
-    :looking_up => {
-      tab.click(role(:tab, "Books"))
-      tab.type(css("input[type=search]"), "secret")
-    }
-    :renaming => {
-      tab.click(role(:tab, "Books"))
-      tab.click("Correct Secret")
-      tab.click("Save the book")
-    }
-    :correcting => if not tab.is_visible("Correct a card") { tab.click("Correct Gus 1's card") }
-    :removing => tab.click("Remove Gus 1's card")
-    :asking => enter_card(tab, "1, Gus", if tab.count(css(".chip")) == 0 { ["secret"] } else { [] })
-    :pasting => preview_stack(tab, "1, Gus | The Secret\nGus 1")
-    :filing_a_stack => {
-      file_stack(tab, "Gus 0 | Secret | | gave up")
-      tab.click(role(:tab, "Cards"))
-    }
-    :choosing_an_entry => if tab.is_visible("Correct a book") {
-      tab.click("Merge into another book")
-    } else {
-      begin_merge(tab, "Emma")
-    }
-    :merging => {
-      file_stack(tab, "Gus 0 | Secrets")
-      ask_to_merge(tab, "Secrets", "Secret")
-      tab.click("Merge")
-      tab.click(role(:tab, "Cards"))
-    }
-  }
+// All that the jobs work on is a secret here: the newest card, its two books and the spare one.
+fn shop_with_secrets() -> Shop {
+  titles = small_titles + ["Secret Diary", "Secret Garden", jobs.spare_title]
+  shop_of("Shop", titles, small_books().cards + [card("Una Roe", [9, 10])], code: "4321")
 }
 
 test "nothing follows the bookseller out of the desk, whatever they were doing" {
   set_time_limit(300s)
-  chore = each(Chore.all)
-  secrets = locked_books().cards.map(it => it.reader) + ["Secret"]
-  buttons: List<Text> = if chore is :correcting | :removing | :asking | :choosing_an_entry {
-    []  // A dialog is in the way.
-  } else {
-    ["Lock the desk", "Wander", "Stepping stones", "New customer"]
-  }
+  job = each(Job.all)
+  is_finished = job.kind is :writing | :asking and each(false, true)
+  shop = shop_with_secrets()
+  secrets = Set.of(shop.cards.map(it => it.reader)).keys()
+    + ["Secret", jobs.spare_title, jobs.new_reader, jobs.new_title]
 
-  tab = open_shop(locked_books())
-  for way_out in buttons + ["idle", "reload"] {
-    unlock(tab)
-    begin(tab, chore)
-    expect tells(tab, secrets)
+  for way_out in ["idle", "reload", "Lock the desk", "Wander", "Stepping stones", "New customer"] {
+    tab = open_desk(shop)
+    jobs.begin(tab, job, shop: shop)
+    if is_finished { jobs.finish(tab, job) }
+    if is_finished and not tells(tab, secrets) { tab.click(role(:tab, "Cards")) }
+    expect tells(tab, secrets) or job.drawer == "Back room"
     match way_out {
       "idle" => wait(181s)
       "reload" => tab.reload()
+      _ if tab.count(css("dialog")) > 0 => return  // It's in the way of all the buttons.
       else => tab.click(way_out)
     }
 
@@ -178,6 +131,8 @@ test "nothing follows the bookseller out of the desk, whatever they were doing" 
         }
       },
     )
+
+    tab.close()
   }
 }
 

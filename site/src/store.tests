@@ -1,9 +1,8 @@
 import json
 import test_tabs { BrowserTab, css, open_blank_tab, open_tab }
-import ./desk/clerk {
-  ask_to_merge, choose_file, enter_card, file_stack, found_shop, open_desk, totals, unlock,
-}
-import ./desk/jobs { begin, finish, tiny_shop }
+import ./desk/clerk { choose_file, enter_card, found_shop, open_desk, totals, unlock }
+import ./desk/jobs { Job, begin, changing_jobs, finish, tiny_shop }
+import ./sample/sample
 import ./small_shop { locked_books, saved_shop, small_books }
 
 with test_tabs
@@ -44,47 +43,25 @@ test "the desk warns of a shop that can't be read until the bookseller starts an
   expect tab.stored(:unsent, "shop.unread") == "scribble"
 }
 
-// What a customer could do at the sample's open desk.
-type Meddling = filing | removing | stocking | pasting | merging | erasing
-
-fn meddle(tab: BrowserTab, how: Meddling) {
-  match how {
-    :filing => enter_card(tab, "Ivy", ["piranesi"])
-    :removing => {
-      tab.click(css("tbody tr:first-child [data-tip=Remove]"))
-      finish(tab, :card_removal)
-    }
-    :stocking => {
-      begin(tab, :new_book)
-      tab.type("Title", "Jaws")
-      finish(tab, :new_book)
-    }
-    :pasting => {
-      file_stack(tab, "Ivy | Jaws")
-      if tab.is_visible("Take back the stack") { tab.click("Take back the stack") }
-      finish(tab, :stack_removal)
-    }
-    :merging => {
-      ask_to_merge(tab, "Dubliners", "Ulysses")
-      finish(tab, :book_merge)
-    }
-    :erasing => for label in ["Back room", "Erase the shop", "Replace"] { tab.click(label) }
-  }
+// Anyone can do this, since the sample's desk is open.
+fn meddle(tab: BrowserTab, job: Job) {
+  begin(tab, job, shop: sample.shop)
+  finish(tab, job)
 }
 
 test "no job at the sample's desk clears that warning, or brings one, even in a tab that slept" {
   set_time_limit(300s)
-  how = each(Meddling.all)
+  job = each(changing_jobs().filter(it => it.suits_sample))
   (is_lost, is_heard) = each((true, true), (true, false), (false, true))
   tab = open_tab("/")
   tab.click("Bookseller")
   if is_lost { tab.store(:unsent, "shop", "scribble", is_heard: is_heard) }
-  meddle(tab, how)
+  meddle(tab, job)
   expect saved_shop(tab).contains("Heron Lane") and warns(tab) == is_lost
   tab.reload()
   tab.click("Bookseller")
   expect warns(tab) == is_lost
-  meddle(tab, :erasing)
+  meddle(tab, :erase)
   expect warns(tab) == is_lost
 }
 
@@ -101,7 +78,7 @@ test "the warning doesn't come back with the stand-in's backup, or when the next
   tab = open_tab("/")
   tab.store(:unsent, "shop", "scribble")
   tab.click("Bookseller")
-  meddle(tab, :filing)
+  meddle(tab, :new_card)
   for label in ["Back room", "Download a backup"] { tab.click(label) }
 
   found_shop(tab)
@@ -109,6 +86,6 @@ test "the warning doesn't come back with the stand-in's backup, or when the next
   choose_file(tab, tab.downloads()[0].text())
   tab.click("Replace")
   expect totals(tab)[0] == "325" and not warns(tab)
-  meddle(tab, :erasing)
+  meddle(tab, :erase)
   expect totals(tab)[0] == "324" and not warns(tab)
 }

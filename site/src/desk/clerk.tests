@@ -70,10 +70,14 @@ pub fn row_of(tab: BrowserTab, title: Str) -> List<Text> {
   copy tab.texts(css("tr:has([aria-label='Correct {title}']) > *"))[1..6]
 }
 
+pub fn look_up_book(tab: BrowserTab, words: Str) {
+  tab.click(role(:tab, "Books"))
+  tab.type(css("input[type=search]"), words)
+}
+
 // Goes as far as the list of entries to keep.
 pub fn begin_merge(tab: BrowserTab, gone: Str) {
-  tab.click(role(:tab, "Books"))
-  tab.type(css("input[type=search]"), gone)
+  look_up_book(tab, gone)
   tab.click("Correct {gone}")
   tab.click("Merge into another book")
 }

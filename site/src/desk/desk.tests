@@ -22,13 +22,7 @@ test "the browser asks before losing a card that's half written, or that it coul
   expect tab.browser_messages() == ["Leave site?"]
 }
 
-// The rest are a question or a code, which mustn't wait for whoever comes to the desk next.
-fn written_jobs() -> List<Job> {
-  Job.all.filter(
-    it => it is not (:card_removal | :stack_removal | :book_removal | :book_merge)
-      and it is not (:new_code | :restore | :erase)
-  )
-}
+fn written_jobs() -> List<Job> { Job.all.filter(it => it.kind == :writing) }
 
 test "any writing that the lock interrupts can be finished, and saves just the same" {
   set_time_limit(120s)

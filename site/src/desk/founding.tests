@@ -4,7 +4,7 @@ import ../rules/backups
 import ../rules/fixtures { shop_of }
 import ../small_shop { locked_books, open_shop, pick, saved_shop }
 import ./clerk { choose_file, enter_card, open_desk, totals, type_new_code, unlock }
-import ./jobs { Job, begin, finish, tiny_shop }
+import ./jobs { Job, begin, changing_jobs, finish, tiny_shop }
 
 with test_tabs
 
@@ -100,11 +100,11 @@ test "a restore doesn't take a card that was filed while it was asking" {
 test "no job that was begun in one shop changes the next, whether or not its tab has heard" {
   set_time_limit(300s)
   other = open_desk(tiny_shop(), browser: "other")
-  replacing = each(Job.restore, Job.erase)
+  replacing = each(Job.all.filter(it => it.kind == :replacing))
   begin(other, replacing)
   finish(other, replacing)
 
-  (job, is_heard) = (each(Job.all), each(true, false))
+  (job, is_heard) = (each(changing_jobs()), each(true, false))
   tab = open_desk(tiny_shop())
   begin(tab, job)
   tab.store(:unsent, "shop", saved_shop(other), is_heard: is_heard)

@@ -4,8 +4,8 @@ import ../rules/fixtures { book, card, empty_shop, shop_of }
 import ../rules/regulars { Card }
 import ../small_shop { locked_books, open_shop, pick, saved_shop }
 import ./clerk {
-  ask_to_merge, begin_merge, choose_file, enter_card, file_stack, open_desk, open_second_desk,
-  readers_between, row_of, totals, unlock,
+  ask_to_merge, begin_merge, choose_file, enter_card, file_stack, look_up_book, open_desk,
+  open_second_desk, readers_between, row_of, totals, unlock,
 }
 
 with test_tabs
@@ -48,8 +48,7 @@ fn warns_of_a_loss(tab: BrowserTab) -> Bool {
 }
 
 fn book_row(tab: BrowserTab, title: Str) -> List<Text> {
-  tab.click(role(:tab, "Books"))
-  tab.type(css("input[type=search]"), title)
+  look_up_book(tab, title)
   row_of(tab, title)
 }
 
