@@ -12,7 +12,7 @@ limits site
   only site/src/desk/founding may use site/src/desk/lock.forget_guesses
 
   // The screens get suggestions and paths from offers, which always applies the visit's rejections.
-  only site/src/rules/offers may use site/src/rules/suggestions.suggest
-  only site/src/rules/offers may use site/src/rules/paths.find_paths
+  only site/src/rules/visit/offers may use site/src/rules/visit/suggestions.suggest
+  only site/src/rules/visit/offers may use site/src/rules/visit/paths.find_paths
 
 ui site/

@@ -9,7 +9,7 @@ import ./customer/stones { Stones }
 import ./customer/wander { Wander }
 import ./desk/desk { Desk }
 import ./display
-import ./rules/links { several }
+import ./rules/counting/links { several }
 import ./screens { Screen }
 
 const config = site.Config { base: "./" }

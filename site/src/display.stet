@@ -1,8 +1,8 @@
 // What customers may know of the shop. It's their only way to it, and no card gets through.
-import ./rules/books { Book, BookId }
-import ./rules/browsing
-import ./rules/charts { Chart }
-import ./rules/links { Links }
+import ./rules/counting/links { Links }
+import ./rules/map/charts { Chart }
+import ./rules/shop/books { Book, BookId }
+import ./rules/visit/browsing
 import ./store
 
 pub live shop_name = store.shop.name

@@ -5,9 +5,9 @@ import test_tabs { BrowserTab, css, open_tab, role, wait }
 import ./customer/patron { path_shown }
 import ./desk/clerk { open_desk, preview_stack, unlock }
 import ./desk/jobs { Job }
-import ./rules/books { Book, BookId }
 import ./rules/fixtures { card, club, shop_of }
-import ./rules/shops { Shop }
+import ./rules/shop/books { Book, BookId }
+import ./rules/shop/shops { Shop }
 import ./shopper { any_shop, book_count, do_something, linked_to }
 import ./small_shop { locked_books, open_shop, pick, small_books, small_titles }
 

@@ -2,7 +2,7 @@
 import random { Rng }
 import test_tabs { BrowserTab, css, wait }
 import ./rules/fixtures { card, club, shop_of, strung_out_cards }
-import ./rules/shops { Shop }
+import ./rules/shop/shops { Shop }
 
 pub const book_count = 16
 

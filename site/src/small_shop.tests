@@ -8,7 +8,7 @@
 import json
 import test_tabs { BrowserTab, open_tab }
 import ./rules/fixtures { card, club, shop_of }
-import ./rules/shops { Shop }
+import ./rules/shop/shops { Shop }
 
 pub const small_titles: List<Text> = [
   "Emma", "Rebecca", "Dubliners", "Ulysses", "Dune", "Circe", "Hype", "Secret",

@@ -1,10 +1,10 @@
 // The shop as this browser keeps it. package.stet keeps the customer's screens from using this.
 import page
 import storage
-import ./rules/books { Book, BookId }
-import ./rules/merges { Merge }
-import ./rules/regulars { Card }
-import ./rules/shops { Filing, Shop, Stack }
+import ./rules/shop/books { Book, BookId }
+import ./rules/shop/merges { Merge }
+import ./rules/shop/regulars { Card }
+import ./rules/shop/shops { Filing, Shop, Stack }
 import ./sample/sample
 
 var area = move_to_safe_area()

@@ -1,11 +1,11 @@
 // The customer who is at the screen.
 import storage
 import ../display
-import ../rules/books { Book, BookId }
-import ../rules/merges { Merge }
-import ../rules/offers
-import ../rules/steps { steps_along }
-import ../rules/visits { Move, Visit }
+import ../rules/counting/steps { steps_along }
+import ../rules/shop/books { Book, BookId }
+import ../rules/shop/merges { Merge }
+import ../rules/visit/offers
+import ../rules/visit/visits { Move, Visit }
 
 live saved = storage.slot("visit", Visit())
 live departures = storage.slot("departures", 0)

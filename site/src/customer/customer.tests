@@ -1,6 +1,6 @@
 import random
 import test_tabs { BrowserTab, css, open_tab }
-import ../rules/shops { Shop }
+import ../rules/shop/shops { Shop }
 import ../shopper { Deed, any_shop, do_something, linked_to, number_of, shared_readers, title_of }
 import ../small_shop { open_shop, small_books }
 

@@ -1,12 +1,12 @@
 // The whole shop as a night sky, with the customer's way through it picked out.
 import extra/zoomable { Zoom, Zoomable }
 import ../display
-import ../rules/books { Book, BookId, Shelf }
-import ../rules/charts { Point }
-import ../rules/lettering { Lettering, scale_for }
-import ../rules/steps { Step }
-import ../rules/tallies { Tally }
-import ../rules/titles { Title, halo_radius }
+import ../rules/counting/steps { Step }
+import ../rules/map/charts { Point }
+import ../rules/map/lettering { Lettering, scale_for }
+import ../rules/map/tallies { Tally }
+import ../rules/map/titles { Title, halo_radius }
+import ../rules/shop/books { Book, BookId, Shelf }
 import ./customer
 import ./rejecting { is_wanted }
 

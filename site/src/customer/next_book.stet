@@ -2,7 +2,7 @@
 import ../display
 import ../parts/cover { Cover }
 import ../parts/meter { Meter }
-import ../rules/suggestions { Suggestion }
+import ../rules/visit/suggestions { Suggestion }
 import ./customer
 import ./rejecting { RejectButton }
 

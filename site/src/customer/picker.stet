@@ -1,8 +1,8 @@
 // A field that finds a book by its title or its author.
 import widgets/combobox { Combobox }
 import ../display
-import ../rules/books { Book, BookId }
-import ../rules/browsing
+import ../rules/shop/books { Book, BookId }
+import ../rules/visit/browsing
 import ./rejecting { is_wanted }
 
 const most_matches = 40

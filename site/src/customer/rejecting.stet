@@ -3,7 +3,7 @@ import icons { Icon }
 import widgets/dialog
 import widgets/toasts
 import ../display
-import ../rules/books { Book }
+import ../rules/shop/books { Book }
 import ./customer
 
 pub view RejectButton(book: Book, children: view(), ...button) {

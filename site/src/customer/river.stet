@@ -2,8 +2,8 @@
 import ../display
 import ../parts/cover { Cover }
 import ../parts/meter { Meter }
-import ../rules/books { Book }
-import ../rules/steps { Step }
+import ../rules/counting/steps { Step }
+import ../rules/shop/books { Book }
 import ./customer
 import ./rejecting { RejectButton }
 

@@ -1,12 +1,12 @@
 // Choosing the two ends of a reading path.
 import icons { Icon }
 import ../display
-import ../rules/books { Book, BookId }
-import ../rules/browsing
-import ../rules/offers
-import ../rules/paths { most_stones }
-import ../rules/steps { Step }
-import ../rules/strength { closeness_of }
+import ../rules/counting/steps { Step }
+import ../rules/counting/strength { closeness_of }
+import ../rules/shop/books { Book, BookId }
+import ../rules/visit/browsing
+import ../rules/visit/offers
+import ../rules/visit/paths { most_stones }
 import ./customer
 import ./map { ShopMap }
 import ./picker { BookPicker }

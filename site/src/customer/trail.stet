@@ -2,7 +2,7 @@
 import icons { Icon }
 import ../display
 import ../parts/cover { Cover }
-import ../rules/books { BookId }
+import ../rules/shop/books { BookId }
 import ./customer
 
 pub view Trail() {

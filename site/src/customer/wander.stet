@@ -2,8 +2,8 @@
 import icons { Icon }
 import ../display
 import ../parts/cover { Cover }
-import ../rules/books { Book, BookId }
-import ../rules/suggestions { passed_over }
+import ../rules/shop/books { Book, BookId }
+import ../rules/visit/suggestions { passed_over }
 import ../screens
 import ./customer
 import ./map { ShopMap }

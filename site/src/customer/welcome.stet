@@ -1,8 +1,8 @@
 // The first screen, where a customer names a favorite.
 import ../display
 import ../parts/cover { Cover }
-import ../rules/browsing
-import ../rules/links { several }
+import ../rules/counting/links { several }
+import ../rules/visit/browsing
 import ./customer
 import ./map { ShopMap }
 import ./picker { BookPicker }

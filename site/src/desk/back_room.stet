@@ -4,9 +4,9 @@ import uploads
 import widgets/dialog
 import widgets/toasts
 import ../display
-import ../rules/backups
-import ../rules/shops { Shop }
-import ../rules/soundness { flawed_cards, passes_inspection }
+import ../rules/shop/backups
+import ../rules/shop/shops { Shop }
+import ../rules/shop/soundness { flawed_cards, passes_inspection }
 import ../sample/sample
 import ../store
 import ./founding { ShopDialog, move_to }

@@ -1,8 +1,8 @@
 import json
 import test_tabs { BrowserTab, css, open_tab, role }
-import ../rules/backups
 import ../rules/fixtures { Damage, Loose, book, spoil }
-import ../rules/shops { unsaved }
+import ../rules/shop/backups
+import ../rules/shop/shops { unsaved }
 import ../small_shop { locked_books, pick, small_books }
 import ./clerk { choose_file, enter_card, open_desk, totals, type_new_code, unlock }
 import ./jobs

@@ -4,10 +4,10 @@ import widgets/dialog
 import ../customer/customer
 import ../parts/cover { Cover }
 import ../parts/drawings { drawing_of }
-import ../rules/books { Book, BookId, Shelf }
-import ../rules/emblems { Emblem }
-import ../rules/merges { Merge }
-import ../rules/shops { unsaved }
+import ../rules/shop/books { Book, BookId, Shelf }
+import ../rules/shop/emblems { Emblem }
+import ../rules/shop/merges { Merge }
+import ../rules/shop/shops { unsaved }
 import ../store
 import ./merging { MergeDialog }
 

@@ -1,7 +1,7 @@
 // A field for one of a card's two lists.
 import widgets/combobox { MultiSelect, Option }
-import ../rules/books { Book, BookId }
-import ../rules/browsing
+import ../rules/shop/books { Book, BookId }
+import ../rules/visit/browsing
 import ../store
 
 const most_matches = 40

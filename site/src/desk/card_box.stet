@@ -1,10 +1,10 @@
 // Every card that has been filed, to look up, correct or remove.
 import fields
 import extra/data_table { DataTable, actions_column, column }
-import ../rules/books { BookId }
-import ../rules/names { name_key }
-import ../rules/regulars { Card }
-import ../rules/shops { Shop }
+import ../rules/shop/books { BookId }
+import ../rules/shop/regulars { Card }
+import ../rules/shop/shops { Shop }
+import ../rules/spelling/names { name_key }
 import ../store
 import ./row_buttons { RowButtons }
 

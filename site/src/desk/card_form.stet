@@ -2,9 +2,9 @@
 import widgets/dialog
 import widgets/toasts
 import ../display
-import ../rules/books { Book }
-import ../rules/regulars { Card }
-import ../rules/shops { unsaved }
+import ../rules/shop/books { Book }
+import ../rules/shop/regulars { Card }
+import ../rules/shop/shops { unsaved }
 import ../store
 import ./book_form { BookDialog, new_book }
 import ./book_list { BookList }

@@ -1,7 +1,7 @@
 import json
 import test_tabs { BrowserTab, css, open_tab, wait }
 import ../rules/fixtures { card, shop_of }
-import ../rules/shops { Shop }
+import ../rules/shop/shops { Shop }
 import ../small_shop { pick, saved_shop, small_books }
 import ./clerk { enter_card, open_desk, totals, unlock }
 

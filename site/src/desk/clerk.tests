@@ -1,6 +1,6 @@
 // What the desk's tests do again and again.
 import test_tabs { BrowserTab, css, open_tab, role }
-import ../rules/shops { Shop }
+import ../rules/shop/shops { Shop }
 import ../small_shop { open_shop, pick }
 
 pub fn open_desk(shop: Shop, browser: Str = "tab") -> BrowserTab {

@@ -3,9 +3,9 @@ import icons { Icon }
 import router
 import widgets/tabs
 import ../display
-import ../rules/books { Book }
-import ../rules/regulars { gather }
-import ../rules/rolls { Answers }
+import ../rules/pasting/rolls { Answers }
+import ../rules/shop/books { Book }
+import ../rules/shop/regulars { gather }
 import ../store
 import ./back_room { BackRoom }
 import ./book_form { BookDialog }

@@ -2,10 +2,10 @@
 import widgets/dialog
 import widgets/toasts
 import ../customer/customer
-import ../rules/shops { Shop }
+import ../display
+import ../rules/shop/shops { Shop }
 import ../store
 import ./lock
-import ../display
 
 const shortest_code = 4
 

@@ -1,7 +1,7 @@
 import json
 import test_tabs { BrowserTab, css, open_tab }
-import ../rules/backups
 import ../rules/fixtures { shop_of }
+import ../rules/shop/backups
 import ../small_shop { locked_books, open_shop, pick, saved_shop }
 import ./clerk { choose_file, enter_card, open_desk, totals, type_new_code, unlock }
 import ./jobs { Job, begin, changing_jobs, finish, tiny_shop }

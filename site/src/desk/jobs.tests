@@ -2,9 +2,9 @@
 // The tests of the lock, of privacy, of replacing a shop and of an unreadable one all go through
 // this list, so a new feature needs just a row here and its steps in `begin`.
 import test_tabs { BrowserTab, css, role }
-import ../rules/backups
 import ../rules/fixtures { card, shop_of }
-import ../rules/shops { Shop }
+import ../rules/shop/backups
+import ../rules/shop/shops { Shop }
 import ../small_shop { pick }
 import ./clerk {
   ask_to_merge, begin_merge, choose_file, enter_card, file_stack, look_up_book, preview_stack,

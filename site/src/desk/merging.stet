@@ -3,10 +3,10 @@ import widgets/combobox { Combobox }
 import widgets/dialog
 import widgets/toasts
 import ../customer/customer
-import ../rules/books { Book, BookId }
-import ../rules/browsing
-import ../rules/merges { Merge }
-import ../rules/shops { Shop }
+import ../rules/shop/books { Book, BookId }
+import ../rules/shop/merges { Merge }
+import ../rules/shop/shops { Shop }
+import ../rules/visit/browsing
 import ../store
 
 // Drawing thousands of books would hold up every key that's typed.

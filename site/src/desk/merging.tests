@@ -1,7 +1,7 @@
 import json
 import test_tabs { BrowserTab, css, open_tab, role, wait }
 import ../rules/fixtures { book, card, empty_shop, shop_of }
-import ../rules/regulars { Card }
+import ../rules/shop/regulars { Card }
 import ../small_shop { locked_books, open_shop, pick, saved_shop }
 import ./clerk {
   ask_to_merge, begin_merge, choose_file, enter_card, file_stack, look_up_book, open_desk,

@@ -1,8 +1,8 @@
 // Names and titles that look the same are the same, however they're spelled in Unicode.
 import test_tabs { css, role }
 import unicode
-import ../rules/backups
 import ../rules/fixtures { card, empty_shop, shop_of }
+import ../rules/shop/backups
 import ../small_shop { pick }
 import ./clerk {
   choose_file, enter_card, figures, file_stack, open_desk, preview_stack, row_of, totals,

@@ -1,9 +1,9 @@
 // Pasting a whole stack of cards, which is previewed before it's filed.
 import extra/code_view { CodeField }
 import widgets/toasts
-import ../rules/books { Shelf }
-import ../rules/rolls { Answers }
-import ../rules/stacks { Plan, Preview }
+import ../rules/pasting/rolls { Answers }
+import ../rules/pasting/stacks { Plan, Preview }
+import ../rules/shop/books { Shelf }
 import ../store
 import ./stack_preview { Figures, Mistakes, NewBooks, Questions }
 import ./taking_back

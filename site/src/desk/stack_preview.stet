@@ -1,8 +1,8 @@
 // The parts of a stack's preview.
 import fields
 import extra/data_table { column }
-import ../rules/rolls { Answers, Question }
-import ../rules/stacks { Mistake, Plan }
+import ../rules/pasting/rolls { Answers, Question }
+import ../rules/pasting/stacks { Mistake, Plan }
 
 pub view Mistakes(mistakes: [Mistake]) {
   if mistakes.is_empty() { return }

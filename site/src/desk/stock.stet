@@ -3,8 +3,8 @@ import fields
 import extra/data_table { DataTable, actions_column, column }
 import ../customer/customer
 import ../display
-import ../rules/books { Book, BookId }
-import ../rules/regulars { gather }
+import ../rules/shop/books { Book, BookId }
+import ../rules/shop/regulars { gather }
 import ../store
 import ./book_form { new_book }
 import ./row_buttons { RowButtons }

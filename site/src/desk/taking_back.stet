@@ -1,7 +1,7 @@
 // Undoing the stack that was last filed, for as long as nothing else would be undone with it.
 import widgets/dialog
 import widgets/toasts
-import ../rules/shops { Filing, Shop }
+import ../rules/shop/shops { Filing, Shop }
 import ../store
 
 // It's kept here, so that it's still there after the desk has locked.

@@ -1,7 +1,7 @@
 import json
 import test_tabs { BrowserTab, css, role, wait }
 import ../rules/fixtures { card, jo_lees_shop, plain_stack }
-import ../rules/shops { Shop }
+import ../rules/shop/shops { Shop }
 import ../small_shop { pick, saved_shop }
 import ./clerk {
   enter_card, figures, file_stack, open_desk, preview_stack, take_back, totals, unlock,

@@ -1,7 +1,7 @@
 // A clothbound cover, drawn from a book's shelf and emblem. It's as wide as its parent, and is
 // hidden from screen readers, so whatever holds it has to name the book.
 import icons { Icon }
-import ../rules/books { Book }
+import ../rules/shop/books { Book }
 import ./drawings { drawing_of }
 
 pub view Cover(book: Book) {

@@ -1,5 +1,5 @@
 import icons { Drawing }
-import ../rules/emblems { Emblem }
+import ../rules/shop/emblems { Emblem }
 
 pub table drawing_of(emblem: Emblem) -> Drawing {
   :book      => icons.book_open

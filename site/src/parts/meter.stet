@@ -1,6 +1,6 @@
 // How close a link is, once popularity has been allowed for.
-import ../rules/links { Link }
-import ../rules/strength { closeness_of }
+import ../rules/counting/links { Link }
+import ../rules/counting/strength { closeness_of }
 
 pub view Meter(link: Link) {
   live closeness = closeness_of(link.strength)

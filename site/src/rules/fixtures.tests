@@ -1,9 +1,9 @@
 // Short ways to write cards in the rules' tests, where a book is just a number.
 import json
 import random { Rng }
-import ./books { Book, BookId, Shelf }
-import ./regulars { Card }
-import ./shops { Shop }
+import ./shop/books { Book, BookId, Shelf }
+import ./shop/regulars { Card }
+import ./shop/shops { Shop }
 
 pub fn ids(numbers: [Int]) -> List<BookId> { numbers.map(number => BookId(number)) }
 

@@ -4,10 +4,10 @@
 // circles.txt has the books that one circle of readers tends to love, and after a minus, one that
 // defeats them.
 import random { Rng }
-import ../rules/books { Book, BookId, Shelf }
-import ../rules/emblems { Emblem }
-import ../rules/regulars { Card }
-import ../rules/shops { Shop }
+import ../rules/shop/books { Book, BookId, Shelf }
+import ../rules/shop/emblems { Emblem }
+import ../rules/shop/regulars { Card }
+import ../rules/shop/shops { Shop }
 
 const book_lines: Str = embed "books.txt"
 const circle_lines: Str = embed "circles.txt"

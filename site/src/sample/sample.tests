@@ -1,5 +1,5 @@
-import ../rules/links { Links }
-import ../rules/paths { find_paths }
+import ../rules/counting/links { Links }
+import ../rules/visit/paths { find_paths }
 
 test "the sample has nine duplicate cards and two bestsellers" {
   links = Links(shop.cards)
