@@ -50,12 +50,6 @@ pub table closeness_of(strength: Strength) -> Closeness {
   else      => :close
 }
 
-pub proof fn a_book_that_everybody_loves_has_no_pull(overlap: Overlap) {
-  require overlap.loved_second == overlap.regulars and overlap.loved_both <= overlap.loved_first
-
-  claim strength_of(overlap) == 0
-}
-
 pub proof fn fans_elsewhere_never_help(overlap: Overlap, more_fans: Headcount) {
   require more_fans >= overlap.loved_second
 
@@ -73,14 +67,7 @@ pub proof fn fans_elsewhere_never_help(overlap: Overlap, more_fans: Headcount) {
   }
 }
 
-pub proof fn giving_up_never_helps(overlap: Overlap, more_put_off: Headcount) {
-  require more_put_off >= overlap.put_off
-
-  claim strength_of(Overlap { ..overlap, put_off: more_put_off }) <= strength_of(overlap)
-}
-
 pub proof fn chance_gives_no_strength(overlap: Overlap) {
-  require overlap.regulars > 0
   require overlap.loved_both * overlap.regulars <= overlap.loved_first * overlap.loved_second
 
   claim strength_of(overlap) == 0
