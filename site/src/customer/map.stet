@@ -5,7 +5,7 @@ import ../rules/counting/steps { Step }
 import ../rules/map/charts { Point }
 import ../rules/map/lettering { Lettering, scale_for }
 import ../rules/map/tallies { Tally }
-import ../rules/map/titles { Title, halo_radius }
+import ../rules/map/labels { Label, halo_radius }
 import ../rules/shop/books { Book, BookId, Shelf }
 import ./customer
 import ./rejecting { is_wanted }
@@ -57,15 +57,15 @@ pub view ShopMap(hint: Str, route: [Step] = [], lit: [BookId] = [], on.pick: Boo
         for i, tally in @writing.tallies key i {
           <Tie from={tally.foot} to={tally.center} stroke-width="1.2"/>
         }
-        for i, (dot, title) in @writing.leaders key i {
-          <Tie from={dot} to={title} stroke-width={0.8 * @scale} stroke-dasharray={1.6 * @scale}/>
+        for i, (dot, label) in @writing.leaders key i {
+          <Tie from={dot} to={label} stroke-width={0.8 * @scale} stroke-dasharray={1.6 * @scale}/>
         }
 
-        // The lit ones come last, so that nothing is drawn over their titles.
+        // The lit ones come last, so that nothing is drawn over their labels.
         for book in display.catalog.sorted_by(it => lit.has(it.id)) {
           <Star
             book={book}
-            title={@writing.titles.get(book.id)}
+            label={@writing.labels.get(book.id)}
             is_lit={lit.has(book.id)}
             on.pick={choose(book)}
           />
@@ -90,6 +90,7 @@ view Road(step: Step, is_taken: Bool) {
   </g>
 }
 
+// Joins a count to its road, or a label to its dot.
 view Tie(from: Point, to: Point, ...line) {
   <line class="tie" x1={from.x} y1={from.y} x2={to.x} y2={to.y} .../>
 }
@@ -102,7 +103,7 @@ view Count(tally: Tally) {
 }
 
 // A star is a shortcut for the pointer. From the keyboard, the search fields reach the same books.
-view Star(book: Book, title: Title?, is_lit: Bool, on.pick) {
+view Star(book: Book, label: Label?, is_lit: Bool, on.pick) {
   place = display.chart.places.get(book.id) else return
 
   <g
@@ -115,7 +116,7 @@ view Star(book: Book, title: Title?, is_lit: Bool, on.pick) {
   >
     <circle class="halo" cx={place.x} cy={place.y} r={halo_radius}/>
     <circle class="dot" cx={place.x} cy={place.y} r={if is_lit { 7 } else { 5 }}/>
-    if title is some(it) {
+    if label is some(it) {
       for i, line in it.lines key i {
         <text x={it.line_at(i).x} y={it.line_at(i).y} font-size={it.size}>{line}</text>
       }

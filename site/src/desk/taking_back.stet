@@ -26,7 +26,7 @@ pub view TakeBackOffer() {
 view Offer(filing: Filing) {
   var is_asking = false
   live cards = (filing.after.cards.size - filing.before.cards.size).with_noun("card", "cards")
-  live titles = (filing.after.books.size - filing.before.books.size).with_noun("book", "books")
+  live books = (filing.after.books.size - filing.before.books.size).with_noun("book", "books")
 
   // A task ends with its view, so the question doesn't wait for whoever unlocks the desk next.
   task ask {
@@ -34,7 +34,7 @@ view Offer(filing: Filing) {
 
     seen = copy filing
     is_sure = await dialog.confirm(
-      "Take back the stack's {@cards} and {@titles}?",
+      "Take back the stack's {@cards} and {@books}?",
       detail: "The books and cards will be as they were before it was filed.",
       accept: "Take it back",
       is_destructive: true,
@@ -48,7 +48,7 @@ view Offer(filing: Filing) {
   }
 
   <div class="row">
-    <p>"The last stack added {@cards} and {@titles}."</p>
+    <p>"The last stack added {@cards} and {@books}."</p>
     <button class="small" on.click={@is_asking = true}>"Take back the stack"</button>
   </div>
 }

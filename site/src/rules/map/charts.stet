@@ -1,5 +1,5 @@
 // Lays the shop out as a map, with linked books near each other. Each book gets a cell of a grid
-// to itself, so no two titles overlap, and cells are swapped until the roads are short.
+// to itself, so no two labels overlap, and cells are swapped until the roads are short.
 import random
 import ../counting/links { Links }
 import ../counting/steps { Step, step_between }
@@ -14,15 +14,16 @@ const most_swaps = 400_000
 pub data Point { x: F64, y: F64 }
 pub data Chart { width: F64, height: F64, places: Map<BookId, Point>, roads: List<Step> }
 
-// Books are numbered here by their place in the list. The cells after theirs are the empty ones.
-data Tie { other: Int, weight: F64 }
+// It draws a book toward the one at the other end of a road. Books are numbered here by their place
+// in the list, and the cells after theirs are the empty ones.
+data Spring { other: Int, weight: F64 }
 
 pub fn Chart.new(shown: [BookId], links: Links) -> Chart {
   columns = max(F64(shown.size * 7 / 6).sqrt().ceil().to_int_clamped(0, 1000), 9)
   rows = max((shown.size * 7 / 6).ceil_div(columns), 3)
   var cells = List.filled_by(columns * rows, i => center_of(i % columns, i / columns))
   roads = main_roads(shown, links)
-  settle(edit cells, ties_of(shown, roads))
+  settle(edit cells, springs_of(shown, roads))
 
   var places = Map<BookId, Point>()
   for i, book in shown { places[book] = cells[i] }
@@ -53,39 +54,39 @@ fn main_roads(shown: [BookId], links: Links) -> List<Step> {
   roads.values()
 }
 
-fn ties_of(shown: [BookId], roads: [Step]) -> List<List<Tie>> {
-  var ties = List.filled(shown.size, List<Tie>())
+fn springs_of(shown: [BookId], roads: [Step]) -> List<List<Spring>> {
+  var springs = List.filled(shown.size, List<Spring>())
   for road in roads {
     from = shown.find(road.from) else continue
     to = shown.find(road.to) else continue
     weight = 0.3 + F64(road.link.strength) / 400.0
-    ties[from].push(Tie { other: to, weight })
-    ties[to].push(Tie { other: from, weight })
+    springs[from].push(Spring { other: to, weight })
+    springs[to].push(Spring { other: from, weight })
   }
 
-  ties
+  springs
 }
 
 // This is simulated annealing: a swap that makes things worse is kept less and less often. Its
 // seed is fixed, so that the same cards always give the same map.
-fn settle(edit cells: List<Point>, ties: [List<Tie>]) {
+fn settle(edit cells: List<Point>, springs: [List<Spring>]) {
   var rng = random.new(1)
-  swaps = min(ties.size * swaps_per_book, most_swaps)
+  swaps = min(springs.size * swaps_per_book, most_swaps)
   for turn in 0..swaps {
-    (first, second) = (turn % ties.size, rng.below(cells.size))
-    before = tension(cells, ties, first) + tension(cells, ties, second)
+    (first, second) = (turn % springs.size, rng.below(cells.size))
+    before = tension(cells, springs, first) + tension(cells, springs, second)
     cells.swap(first, second)
-    after = tension(cells, ties, first) + tension(cells, ties, second)
+    after = tension(cells, springs, first) + tension(cells, springs, second)
     tolerance = 3.0 * cell_width * (1.0 - F64(turn) / F64(swaps))
     if after - before > tolerance { cells.swap(first, second) }
   }
 }
 
-fn tension(cells: [Point], ties: [List<Tie>], book: Int) -> F64 {
+fn tension(cells: [Point], springs: [List<Spring>], book: Int) -> F64 {
   var total = 0.0
-  if book >= ties.size { return total }
-  for tie in ties[book] {
-    total += tie.weight * distance(cells[book], cells[tie.other])
+  if book >= springs.size { return total }
+  for spring in springs[book] {
+    total += spring.weight * distance(cells[book], cells[spring.other])
   }
 
   total

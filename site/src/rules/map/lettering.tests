@@ -18,7 +18,7 @@ test "the count of any link in the sample is on the map, and clear of every titl
       lettering = Lettering(chart, sample.shop.books, [from, to], route)
       [tally] = lettering.tallies else panic("a step has one count")
       expect tally.readers == route[0].link.readers and distance(tally.center, tally.foot) < 50.0
-      expect lettering.titles.all((_, it) => not it.area.touches(tally.area()))
+      expect lettering.labels.all((_, it) => not it.area.touches(tally.area()))
       expect chart.places.all((_, it) => distance(it, tally.center) > 22.0)
     }
   }
@@ -51,11 +51,11 @@ test "on any screen, the titles of any trail are readable, on the map and clear 
     lettering = Lettering(chart, sample.shop.books, trail, steps_along(web, trail))
       .enlarged(chart, trail, scale_for(chart, pixels))
     for id in trail {
-      (size, area) = (lettering.titles[id].size, lettering.titles[id].area)
+      (size, area) = (lettering.labels[id].size, lettering.labels[id].area)
       expect size * pixels / chart.width >= 12.0
       expect area.left >= 0.0 and area.right() < chart.width + 0.01
       expect area.top >= 0.0 and area.bottom() <= lettering.height
-      expect not trail.any(it => it != id and lettering.titles[it].area.touches(area))
+      expect not trail.any(it => it != id and lettering.labels[it].area.touches(area))
       expect not lettering.tallies.any(it => it.area().touches(area))
       expect not trail.any(it => Area.around(chart.places[it], 7.0).touches(area))
     }
@@ -63,6 +63,6 @@ test "on any screen, the titles of any trail are readable, on the map and clear 
 }
 
 test "a title with no spaces is cut short to fit a phone" {
-  title = Title("W".repeat(80), Point { x: 0.0, y: 0.0 }, true)
+  title = Label("W".repeat(80), Point { x: 0.0, y: 0.0 }, true)
   expect title.lines == ["W".repeat(20) + "…"]
 }

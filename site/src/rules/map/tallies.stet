@@ -1,7 +1,7 @@
 // Finds room on the map for each step's count of readers.
 import ../counting/steps { Step }
 import ./charts { Chart, Point, distance }
-import ./titles { Area }
+import ./labels { Area }
 
 // A count may stand beside its road, and `foot` is then the point of the road that it's tied to.
 pub data Tally { readers: Int, center: Point, foot: Point, radius: F64 }
@@ -13,7 +13,7 @@ const stride = 4.0
 // Any further from its road, and it would seem to be another's.
 const most_strides_aside = 12
 
-// `taken` has the titles and the dots. Where there's no room, a count covers as little as it can.
+// `taken` has the labels and the dots. Where there's no room, a count covers as little as it can.
 pub fn place_tallies(chart: Chart, route: [Step], taken: [Area]) -> List<Tally> {
   var tallies = List<Tally>()
   for step in route {

@@ -36,12 +36,13 @@ pub fn Preview.new(shop: Shop, text: Str, answers: Answers) -> Preview {
   claim if result.outlook is :ready(plan) { fits(plan.stack, shop) }
 
   lines = read_lines(text)
-  (readers, titles) = (find_readers(shop.cards, lines, answers), find_books(shop, lines, answers))
+  readers = find_readers(shop.cards, lines, answers)
+  books = find_books(shop, lines, answers)
   var mistakes = List<Mistake>(), written = List<Card>()
   for i, line in lines {
     for fault in line.faults { mistakes.push(Mistake { line: line.number, fault }) }
 
-    if titles.ids[i] is some(book) {
+    if books.ids[i] is some(book) {
       written.push(card_for(line, readers.names[i], book))
     } else if not line.title.is_empty() {
       mistakes.push(Mistake { line: line.number, fault: :no_author })
@@ -49,14 +50,14 @@ pub fn Preview.new(shop: Shop, text: Str, answers: Answers) -> Preview {
   }
 
   is_settled =
-    mistakes.is_empty() and not is_asking(titles.questions) and not is_asking(readers.questions)
+    mistakes.is_empty() and not is_asking(books.questions) and not is_asking(readers.questions)
   Preview {
     text,
     shop,
     mistakes,
-    book_questions: titles.questions,
+    book_questions: books.questions,
     reader_questions: readers.questions,
-    outlook: if is_settled { rehearse(shop, titles.added, written) } else { :unsettled },
+    outlook: if is_settled { rehearse(shop, books.added, written) } else { :unsettled },
   }
 }
 

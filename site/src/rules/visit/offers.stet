@@ -32,10 +32,10 @@ pub fn next_books(links: Links, visit: Visit) -> List<Suggestion> {
     trail.last() == it.step.from
       and is_supported(it.step, links)
       and are_echoes(it.echoes, links, trail[..trail.size - 1], it.step.to)
-      and it.pull == score(links, trail, it.step.to)
+      and it.score == score(links, trail, it.step.to)
   }
 
-  claim every i in 1..result.size { result[i - 1].pull >= result[i].pull }
+  claim every i in 1..result.size { result[i - 1].score >= result[i].score }
   claim every book: BookId {
     trail = trail_of(links, visit)
     is_near = trail.last() is some(last) and links.between(last, book) is not none

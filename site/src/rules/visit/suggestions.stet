@@ -7,7 +7,7 @@ import ../shop/books { BookId }
 pub data Suggestion {
   step: Step,
   echoes: List<Step>,  // The book's links with the rest of the trail, latest first.
-  pull: Int,
+  score: Int,
 }
 
 // There's an echo from each of the earlier books that's linked to this one, latest first, and it
@@ -51,8 +51,8 @@ pub fn suggest(links: Links, trail: [BookId], rejected: [BookId]) -> List<Sugges
     }
   }
 
-  claim every it in result { it.pull == score(links, trail, it.step.to) }
-  claim every i in 1..result.size { result[i - 1].pull >= result[i].pull }
+  claim every it in result { it.score == score(links, trail, it.step.to) }
+  claim every i in 1..result.size { result[i - 1].score >= result[i].score }
 
   here = trail.last() else return []
   var found = List<Suggestion>()
@@ -66,11 +66,11 @@ pub fn suggest(links: Links, trail: [BookId], rejected: [BookId]) -> List<Sugges
     found.push(Suggestion {
       step: step_between(links, here, book) else panic("a neighbor is linked"),
       echoes: echoes_of(links, trail[..trail.size - 1], book),
-      pull: pull_toward(links, trail, book),
+      score: add_up_score(links, trail, book),
     })
   }
 
-  found.sort_by(it => (-it.pull, links.is_bestseller(it.step.to), -it.step.link.readers))
+  found.sort_by(it => (-it.score, links.is_bestseller(it.step.to), -it.step.link.readers))
   found
 }
 
@@ -82,18 +82,18 @@ fn echoes_of(links: Links, earlier: [BookId], book: BookId) -> List<Step> {
 
 // Every book on the trail has a say. The latest counts for a half, the one before it for a third,
 // the one before that for a quarter, and so on.
-fn pull_toward(links: Links, trail: [BookId], book: BookId) -> Int {
+fn add_up_score(links: Links, trail: [BookId], book: BookId) -> Int {
   claim result == score(links, trail, book)
 
-  var pull = 0
+  var total = 0
   for i, from in trail {
-    invariant pull == range_list(0, i).sum(at => say_of(links, trail, at, book))
+    invariant total == range_list(0, i).sum(at => say_of(links, trail, at, book))
 
     link = links.between(from, book) else continue
-    pull += 1000 * link.strength / (trail.size - i + 1)
+    total += 1000 * link.strength / (trail.size - i + 1)
   }
 
-  pull
+  total
 }
 
 // Returns the bestsellers that aren't among the first `shown` suggestions, though they have more

@@ -1,4 +1,4 @@
-// The titles on the map, and the room that they take there.
+// The labels that give each book's title on the map, and the room that they take there.
 import math { tau }
 import unicode
 import unicode/wrapping
@@ -7,7 +7,7 @@ import ./charts { Chart, Point }
 pub const usual_size = 12.5
 pub const halo_radius = 13.0
 
-// It's how far a title is from the middle of its dot.
+// It's how far a label is from the middle of its dot.
 pub const dot_clearance = 8.0
 
 const directions = 32
@@ -40,10 +40,10 @@ pub fn Area.is_on(self, chart: Chart) -> Bool {
   @left >= 0.0 and @top >= 0.0 and @right() <= chart.width and @bottom() <= chart.height
 }
 
-pub data Title { lines: List<Text>, size: F64, spacing: F64, area: Area }
+pub data Label { lines: List<Text>, size: F64, spacing: F64, area: Area }
 
-// Sets a title just below its dot. One that's lit is in bold.
-pub fn Title.new(text: Str, dot: Point, is_lit: Bool) -> Title {
+// Sets a label just below its dot. One that's lit is in bold.
+pub fn Label.new(text: Str, dot: Point, is_lit: Bool) -> Label {
   var lines = wrapping.at_spaces(text, 20.0, word => F64(word.char_count()))
   if lines.size > 2 { lines = [lines[0], "{lines[1]}…"] }
   if is_lit { lines = lines.map(cut_short) }
@@ -51,7 +51,7 @@ pub fn Title.new(text: Str, dot: Point, is_lit: Bool) -> Title {
   ems = lines.map(line => line.chars.list().sum(width_of)).max() else 0.0
   width = size * (0.4 + ems * if is_lit { 1.12 } else { 1.0 })
   height = size * 1.35 + spacing * F64(lines.size - 1)
-  Title {
+  Label {
     lines,
     size,
     spacing,
@@ -64,9 +64,9 @@ fn cut_short(line: Text) -> Text {
   if unicode.grapheme_count(line) > 21 { "{unicode.first_graphemes(line, 20)}…" } else { line }
 }
 
-// Returns the title at `scale` times its size, in each place round the dot that's `gap` away from
+// Returns the label at `scale` times its size, in each place round the dot that's `gap` away from
 // it and within `map_width`. The first is below the dot.
-pub fn Title.around(self, dot: Point, scale: F64, gap: F64, map_width: F64) -> List<Title> {
+pub fn Label.around(self, dot: Point, scale: F64, gap: F64, map_width: F64) -> List<Label> {
   (width, height) = (@area.width * scale, @area.height * scale)
   List.filled_by(directions, i => {
     angle = tau * F64(i) / F64(directions)
@@ -74,7 +74,7 @@ pub fn Title.around(self, dot: Point, scale: F64, gap: F64, map_width: F64) -> L
     x = dot.x + angle.sin() / reach * (width / 2.0 + gap)
     y = dot.y + angle.cos() / reach * (height / 2.0 + gap)
     (left, top) = (max(min(x - width / 2.0, map_width - width), 0.0), max(y - height / 2.0, 0.0))
-    Title {
+    Label {
       lines: @lines,
       size: @size * scale,
       spacing: @spacing * scale,
@@ -84,12 +84,12 @@ pub fn Title.around(self, dot: Point, scale: F64, gap: F64, map_width: F64) -> L
 }
 
 // Where the middle of that line's baseline is.
-pub fn Title.line_at(self, line: Int) -> Point {
+pub fn Label.line_at(self, line: Int) -> Point {
   Point { x: @area.left + @area.width / 2.0, y: @area.top + 0.96 * @size + @spacing * F64(line) }
 }
 
 // The nearest of its ink, which stops a little short of its area's edges.
-pub fn Title.nearest_to(self, point: Point) -> Point {
+pub fn Label.nearest_to(self, point: Point) -> Point {
   (side, end) = (0.12 * @area.width, 0.25 * @size)
   Point {
     x: point.x.clamp(@area.left + side, @area.right() - side),
