@@ -3,9 +3,9 @@ import extra/zoomable { Zoom, Zoomable }
 import ../display
 import ../rules/counting/steps { Step }
 import ../rules/map/charts { Point }
+import ../rules/map/labels { Label, halo_radius }
 import ../rules/map/lettering { Lettering, scale_for }
 import ../rules/map/tallies { Tally }
-import ../rules/map/labels { Label, halo_radius }
 import ../rules/shop/books { Book, BookId, Shelf }
 import ./customer
 import ./rejecting { is_wanted }

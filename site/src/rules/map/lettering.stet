@@ -2,8 +2,8 @@
 import ../counting/steps { Step }
 import ../shop/books { Book, BookId }
 import ./charts { Chart, Point }
-import ./tallies { Tally, place_tallies }
 import ./labels { Area, Label, dot_clearance, halo_radius, usual_size }
+import ./tallies { Tally, place_tallies }
 
 // The least size of a lit label, in pixels on the screen.
 const readable_size = 12.0

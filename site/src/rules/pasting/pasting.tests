@@ -5,7 +5,8 @@ import ../fixtures { book, card }
 import ../shop/books { Book, BookId }
 import ../shop/regulars { Card }
 import ../shop/shops { Shop, unsaved }
-import ../spelling/names { are_alike, name_key, title_key }
+import ../spelling/names { are_alike, name_key }
+import ../spelling/titles { title_key }
 import ./rolls { Answers, Question }
 import ./stack_books { find_books }
 import ./stack_lines { read_lines }

@@ -1,7 +1,8 @@
 // Works out which book each line of a stack means.
 import ../shop/books { Book, BookId }
 import ../shop/shops { Shop, unsaved }
-import ../spelling/names { loose_keys, name_key, title_key }
+import ../spelling/names { name_key }
+import ../spelling/titles { loose_keys, title_key }
 import ./rolls { Answers, Name, Question, Roll }
 import ./stack_lines { Line }
 

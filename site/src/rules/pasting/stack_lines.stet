@@ -1,7 +1,8 @@
 // Reads the lines of a pasted stack, before anything is known of the shop.
 import unicode
 import ../shop/books { Shelf }
-import ../spelling/names { as_seen, name_key }
+import ../spelling/letters { as_seen }
+import ../spelling/names { name_key }
 
 pub table Fault | message: Str {
   no_reader     | "It has no reader."

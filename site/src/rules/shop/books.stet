@@ -1,6 +1,7 @@
 // The books that the shop knows of.
 import json { Json }
-import ../spelling/names { name_key, title_key }
+import ../spelling/names { name_key }
+import ../spelling/titles { title_key }
 import ./emblems { Emblem }
 
 pub type BookId = distinct Int

@@ -1,6 +1,7 @@
 // All that the bookseller has entered, and the changes that they can make to it.
 import json { Json }
-import ../spelling/names { are_alike, name_key, title_key }
+import ../spelling/names { are_alike, name_key }
+import ../spelling/titles { title_key }
 import ./books { Book, BookId }
 import ./merges { Merge, is_merged, stays_sound }
 import ./regulars { Card, has_given_up, has_loved, has_reader, has_signed, readers_of }

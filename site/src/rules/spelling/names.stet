@@ -1,17 +1,6 @@
-// Decides when two things that were typed are the same name, and when they might be.
-import text_search
+// Decides when two people's names are the same, and when they might be.
 import unicode
-
-// Returns the text in its composed form, without the characters that can't be seen. Those go first,
-// since one can stand between a letter and its mark.
-pub fn as_seen(text: Str) -> Text {
-  var seen = ""
-  for letter in text.chars {
-    if not unicode.is_default_ignorable(letter) { seen.push_char(letter) }
-  }
-
-  unicode.nfc(seen)
-}
+import ./letters { as_seen, letters_of }
 
 // Returns what's left of a name without its capitals, accents, spaces and punctuation, since
 // nobody signs two cards in quite the same way.
@@ -21,35 +10,6 @@ pub fn name_key(name: Str) -> Text { letters_of(as_seen(name)) }
 // for one, if it had an unseen mark. All such cards count as one reader's.
 pub fn is_signature(name: Str) -> Bool {
   not name_key(name).is_empty() or not letters_of(name).is_empty()
-}
-
-fn letters_of(text: Str) -> Text {
-  var letters = ""
-  for letter in text_search.fold(text).chars {
-    if unicode.is_word_char(letter) and letter != '_' { letters.push_char(letter) }
-  }
-
-  letters
-}
-
-// The same for a title, where a sign that's read aloud counts too, as in C and C++.
-pub fn title_key(title: Str) -> Text {
-  seen = as_seen(title)
-  var key = letters_of(seen)
-  for sign in seen.chars {
-    if sign is '+' | '#' | '$' | '£' | '€' | '%' | '=' | '¼'..='¾' { key.push_char(sign) }
-  }
-
-  key
-}
-
-// The title's key, and its key without a leading article if it has one. Two titles that share one
-// of these might be one book's.
-pub fn loose_keys(title: Str) -> List<Text> {
-  seen = as_seen(title)
-  words = unicode.words(seen)
-  has_article = words.size > 1 and title_key(words[0]) is "the" | "a" | "an"
-  if has_article { [title_key(title), title_key(words[1..].join(" "))] } else { [title_key(title)] }
 }
 
 // Whether two names might be one person's. Their words have to pair off, in any order, each with

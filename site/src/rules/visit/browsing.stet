@@ -2,7 +2,9 @@
 import text_search
 import ../counting/links { Links }
 import ../shop/books { Book, Shelf, in_title_order }
-import ../spelling/names { as_seen, name_key, title_key }
+import ../spelling/letters { as_seen }
+import ../spelling/names { name_key }
+import ../spelling/titles { title_key }
 
 // Customers only see books that are linked. In a young shop, the others would spell out the
 // lists of its first few readers.
