@@ -7,7 +7,7 @@ import ../shop/regulars { Card }
 import ../shop/shops { Shop, unsaved }
 import ../spelling/names { are_alike, name_key }
 import ../spelling/titles { title_key }
-import ./rolls { Answers, Question }
+import ./rolls { Answers, NameId, Question }
 import ./stack_books { find_books }
 import ./stack_lines { read_lines }
 import ./stacks { Plan, Preview }
@@ -90,7 +90,8 @@ test "a stack does what entering its books and cards by hand would, with the sam
       others = it.preview.reader_questions
         .filter(q => q.reply == :different and q.subject.label == filed.reader)
         .flat_map(q => q.choices.map(choice => choice.id))
-      ruled_out = by_hand.cards.map(c => c.reader).filter(name => others.has(name_key(name)))
+      ruled_out =
+        by_hand.cards.map(c => c.reader).filter(name => others.has(:reader(name_key(name))))
       expect by_hand.put_card(Card { ..filed, id: unsaved }, ruled_out: ruled_out)
     }
 
@@ -111,7 +112,7 @@ fn links_in(shop: Shop) -> Int {
 }
 
 // The id that the answers lead to from this one.
-fn answered(questions: [Question], id: Str) -> Text {
+fn answered(questions: [Question], id: NameId) -> NameId {
   question = questions.first_where(it => it.subject.id == id) else return id
   if question.reply is :chosen(at) { question.choices[at].id } else { id }
 }
@@ -123,11 +124,11 @@ test "the preview's figures are true, and every line is on its reader's cards" {
     expect it.plan.new_readers == readers_in(it.after).size - readers_in(it.shop).size
     expect it.plan.new_links == links_in(it.after) - links_in(it.shop)
 
-    var readers = Set<Text>()
+    var readers = Set<NameId>()
     for line in read_lines(it.text) {
-      reader = answered(it.preview.reader_questions, name_key(line.reader))
+      reader = answered(it.preview.reader_questions, :reader(name_key(line.reader)))
       readers.add(reader)
-      theirs = it.after.cards.filter(c => name_key(c.reader) == reader)
+      theirs = it.after.cards.filter(c => reader == :reader(name_key(c.reader)))
       listed = theirs.flat_map(c => if line.is_loved { c.loved } else { c.loved + c.gave_up })
       expect it.after.books.any(
         b => listed.has(b.id) and could_mean(line.title, line.author, b, it.preview)
@@ -146,9 +147,12 @@ test "the preview's figures are true, and every line is on its reader's cards" {
 fn could_mean(title: Str, author: Str, found: Book, preview: Preview) -> Bool {
   Shop("One", [found], []).book_problem(book(unsaved, title, author)) == :repeated
     or preview.book_questions.any(it => {
-      it.subject.id.starts_with("{title_key(title)}|{name_key(author)}")
+      it.subject.id is :book(asked)
+        and asked.title_key == title_key(title)
+        and (name_key(author).is_empty() or asked.author_key == name_key(author))
         and it.reply is :chosen(at)
-        and it.choices[at].id.starts_with("{title_key(found.title)}|")
+        and it.choices[at].id is :book(chosen)
+        and chosen.title_key == title_key(found.title)
     })
 }
 
@@ -157,12 +161,12 @@ test "the desk asks about just the new names that are like an earlier one" {
     it = any_pasting(seed)
     names = it.shop.cards.map(c => c.reader) + read_lines(it.text).map(line => line.reader)
     keys = Set.of(names.map(name => name_key(name))).keys()
-    var expected = List<Text>()
+    var expected = List<NameId>()
     for at, key in keys {
       (own, earlier) =
         (names.filter(n => name_key(n) == key), names.filter(n => keys[..at].has(name_key(n))))
       is_like = own.any(name => earlier.any(other => are_alike(name, other)))
-      if is_like and not readers_in(it.shop).has(key) { expected.push(key) }
+      if is_like and not readers_in(it.shop).has(key) { expected.push(:reader(key)) }
     }
 
     expect it.preview.reader_questions.map(q => q.subject.id) == expected
@@ -181,8 +185,7 @@ test "pasting a stack again brings no new question, and with the same answers ch
       expect it.preview.book_questions.any(q => q.subject.id == question.subject.id)
       chosen =
         it.after.books.first_where(b => meant[question.line - 1] == b.id) else panic("it's filed")
-      id = "{title_key(chosen.title)}|{name_key(chosen.author)}"
-      answers[question.subject.id] = :same_as(id)
+      answers[question.subject.id] = :same_as(:book(chosen.key()))
     }
 
     :ready(plan) = Preview(it.after, it.text, answers).outlook else panic("it has become unsettled")

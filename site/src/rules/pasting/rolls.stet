@@ -1,13 +1,15 @@
 // A roll lists the readers, or the books, that the shop has and a stack names. Where one of the
 // stack's resembles an earlier one, only the bookseller can say whether they're the same.
+import ../shop/books { BookKey }
 
-// A reader or a book. The id comes from its name, so an answer outlasts a change to the lines.
-pub data Name { id: Text, label: Text }
+// A reader or a book goes by its key, so an answer outlasts a change to the lines.
+pub type NameId = reader(Text) | book(BookKey)
+pub data Name { id: NameId, label: Text }
 
-pub type Answer = same_as(Text) | none_of(List<Text>)
+pub type Answer = same_as(NameId) | none_of(List<NameId>)
 
 // Each is kept under the id of the name that was asked about.
-pub type Answers = Map<Text, Answer>
+pub type Answers = Map<NameId, Answer>
 
 pub type Reply = open | chosen(at: Int) | different
 pub data Question { line: Int, subject: Name, choices: List<Name>, reply: Reply }

@@ -1,5 +1,5 @@
 // Works out which book each line of a stack means.
-import ../shop/books { Book, BookId }
+import ../shop/books { Book, BookId, BookKey }
 import ../shop/shops { Shop, unsaved }
 import ../spelling/names { name_key }
 import ../spelling/titles { loose_keys, title_key }
@@ -11,36 +11,38 @@ import ./stack_lines { Line }
 pub data Books { ids: List<BookId?>, added: List<Book>, questions: List<Question> }
 
 // A book as the shop has it, or as the stack names it from `line` on.
-data Work { book: Book, author_key: Text, line: Int? }
+data Work { book: Book, book_key: BookKey, line: Int? }
 
-// The shop's books and then the stack's, each once by the shop's rule of which are the same.
+// The shop's books, and then each of the stack's that matches none before it.
 type Listing { works: List<Work> = [], by_title: Map<Text, List<Int>> = Map() }
 
 fn Listing.add(edit self, book: Book, line: Int?) -> ignorable Int {
-  @by_title.get_or_insert(title_key(book.title), []).push(@works.size)
-  @works.push(Work { book, author_key: name_key(book.author), line })
+  book_key = book.key()
+  @by_title.get_or_insert(book_key.title_key, []).push(@works.size)
+  @works.push(Work { book, book_key, line })
   @works.size - 1
 }
 
-// Returns the place of the line's book, which is added if it's new.
+// Returns the place of the line's book, which is added if it's new. Of several that match, it's the
+// one that has the line's author, or else the first.
 fn Listing.place_of(edit self, line: Line) -> Int {
-  author_key = name_key(line.author)
-  namesakes = copy @by_title.get_or_insert(title_key(line.title), [])
-  found = namesakes.first_where(at => author_key.is_empty() or @works[at].author_key == author_key)
-    else namesakes.first_where(at => @works[at].author_key.is_empty())
+  key = BookKey(line.title, line.author)
+  namesakes = copy @by_title.get_or_insert(key.title_key, [])
+  found = namesakes.first_where(at => key.has_author() and @works[at].book_key == key)
+    else namesakes.first_where(at => key.matches(@works[at].book_key))
 
   book = Book { id: BookId(unsaved), title: line.title, author: author_on(line), shelf: :other }
   place = found else return @add(book, line.number)
   edit work = @works[place]
-  if work.line is not none and work.author_key.is_empty() {
+  if work.line is not none and not work.book_key.has_author() {
     work.book.author = book.author
-    work.author_key = author_key
+    work.book_key = key
   }
 
   place
 }
 
-// A dash or a question mark is no author, as it's none when two books are compared.
+// A dash or a question mark is no author, as it's none in a book's key.
 fn author_on(line: Line) -> Text {
   if name_key(line.author).is_empty() { "" } else { line.author }
 }
@@ -83,7 +85,7 @@ fn call_roll(works: [Work], answers: Answers) -> Roll {
   for place, work in works {
     (title, author) = (work.book.title, work.book.author)
     label = if author.is_empty() { title } else { "{title}, by {author}" }
-    name = Name { id: "{title_key(title)}|{work.author_key}", label }
+    name = Name { id: :book(work.book_key), label }
     keys = loose_keys(title)
     if work.line is some(line) {
       roll.add_like(name, line, keys.flat_map(it => by_key.get(it) else []), answers)

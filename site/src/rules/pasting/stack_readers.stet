@@ -20,15 +20,16 @@ pub fn find_readers(cards: [Card], lines: [Line], answers: Answers) -> Readers {
   var roll = Roll(), places = Map<Text, Int>(), signed = Map<List<Text>, List<Signature>>()
   in_the_box: List<(Text, Int?)> = cards.map(it => (it.reader, none))
   for (label, line) in in_the_box + lines.map(it => (it.reader, some(it.number))) {
-    id = name_key(label)
-    if id.is_empty() or places.has(id) { continue }
-    signatures = spellings[id].map(it => Signature { words: words_of(it), place: roll.size() })
-    places[id] = roll.size()
+    key = name_key(label)
+    if key.is_empty() or places.has(key) { continue }
+    name = Name { id: :reader(key), label }
+    signatures = spellings[key].map(it => Signature { words: words_of(it), place: roll.size() })
+    places[key] = roll.size()
     if line is some(number) {
       like = signatures.flat_map(it => places_like(it, signed))
-      roll.add_like(Name { id, label }, number, like, answers)
+      roll.add_like(name, number, like, answers)
     } else {
-      roll.add(Name { id, label })
+      roll.add(name)
     }
 
     for it in signatures { signed.get_or_insert(outline_of(it.words), []).push(it) }

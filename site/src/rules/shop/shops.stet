@@ -1,7 +1,6 @@
 // All that the bookseller has entered, and the changes that they can make to it.
 import json { Json }
 import ../spelling/names { are_alike, name_key }
-import ../spelling/titles { title_key }
 import ./books { Book, BookId }
 import ./merges { Merge, is_merged, stays_sound }
 import ./regulars { Card, has_given_up, has_loved, has_reader, has_signed, readers_of }
@@ -248,21 +247,16 @@ pub table BookProblem | message: Str {
 
 pub fn Shop.book_problem(self, book: Book) -> BookProblem? {
   if book.title.is_blank() { return :untitled }
-  if @books.any(other => other.id != book.id and @comes_to_repeat(book, other)) { return :repeated }
+  if @comes_to_repeat(book) { return :repeated }
   if @last_id >= highest_id and @book(book.id) is none { return :no_room }
   none
 }
 
-// Two entries that are already the same can still be corrected, until they're merged.
-fn Shop.comes_to_repeat(self, book: Book, other: Book) -> Bool {
-  is_same_book(book, other) and not (@book(book.id) is some(saved) and is_same_book(saved, other))
-}
-
-// A second entry would split a book's readers, so it takes a different author to make one.
-fn is_same_book(book: Book, other: Book) -> Bool {
-  (author, other_author) = (name_key(book.author), name_key(other.author))
-  title_key(book.title) == title_key(other.title)
-    and (author == other_author or author.is_empty() or other_author.is_empty())
+// Two entries that already match can still be corrected, until they're merged.
+fn Shop.comes_to_repeat(self, book: Book) -> Bool {
+  (key, saved_key) = (book.key(), @book(book.id).map(it => it.key()))
+  others = @books.filter_map(it => if it.id != book.id { it.key() } else { none })
+  others.any(other => key.matches(other) and not (saved_key is some(it) and it.matches(other)))
 }
 
 // Replaces the book that has the same id, or else adds this one. Returns its id, or none if it has

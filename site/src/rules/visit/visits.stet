@@ -1,10 +1,10 @@
 // What one customer has told the page.
 import json { Json }
-import ../shop/books { Book, BookId, Identity }
+import ../shop/books { Book, BookId, BookKey }
 import ../shop/merges { Merge }
 
 // An entry is rejected as this book, which may be what it or another entry once was.
-pub data Reason is Json { entry: BookId, book: Identity }
+pub data Reason is Json { entry: BookId, book: BookKey }
 
 pub type Visit {
   pub readonly trail: List<BookId> = [],
@@ -37,7 +37,7 @@ pub type Move =
   | set_daunting(BookId)
 
 // Whether a book with this title and author is rejected, whatever its id.
-spec fn Visit.refuses(self, book: Identity) -> Bool {
+spec fn Visit.refuses(self, book: BookKey) -> Bool {
   any reason in @reasons { reason.book == book }
 }
 
@@ -46,7 +46,7 @@ spec fn Visit.has_reason_for(self, entry: BookId) -> Bool {
 }
 
 // Whether the entry is rejected as that book.
-spec fn Visit.holds(self, entry: BookId, book: Identity) -> Bool {
+spec fn Visit.holds(self, entry: BookId, book: BookKey) -> Bool {
   @reasons.has(Reason { entry, book })
 }
 
@@ -67,30 +67,30 @@ pub fn Visit.recognize(edit self, stock: [Book]) {
   }
 
   claim every book in stock {
-    if @refuses(book.identity()) { @rejected.has(book.id) and @holds(book.id, book.identity()) }
+    if @refuses(book.key()) { @rejected.has(book.id) and @holds(book.id, book.key()) }
   }
 
   // What's noted of an entry is the title and author that it has.
   claim every reason in @reasons {
     (old @reasons).has(reason)
-      or any book in stock { book.id == reason.entry and book.identity() == reason.book }
+      or any book in stock { book.id == reason.entry and book.key() == reason.book }
   }
 
   // With another title or author, it's another book.
   claim every id in @rejected {
-    (old @rejected).has(id) or any book in stock { book.id == id and @refuses(book.identity()) }
+    (old @rejected).has(id) or any book in stock { book.id == id and @refuses(book.key()) }
   }
 
   for book in stock {
     if @rejected.has(book.id) and not @reasons.any(it => it.entry == book.id) {
-      @reasons.push(Reason { entry: book.id, book: book.identity() })
+      @reasons.push(Reason { entry: book.id, book: book.key() })
     }
   }
 
   if @reasons.is_empty() { return }
   for book in stock {
-    identity = book.identity()
-    if @reasons.any(it => it.book == identity) { @reject_as(book.id, identity) }
+    key = book.key()
+    if @reasons.any(it => it.book == key) { @reject_as(book.id, key) }
   }
 }
 
@@ -98,7 +98,7 @@ pub fn Visit.recognize(edit self, stock: [Book]) {
 pub fn Visit.among(self, stock: [Book]) -> Visit {
   claim every id in @rejected { result.rejected.has(id) }
   claim every book in stock {
-    if book.identity() returns identity and @refuses(identity) { result.rejected.has(book.id) }
+    if book.key() returns key and @refuses(key) { result.rejected.has(book.id) }
   }
 
   var visit = copy self
@@ -110,7 +110,7 @@ pub fn Visit.make_among(edit self, stock: [Book], move: Move) {
   // A book is rejected by its title and author too, until something is brought back.
   claim every book in stock {
     if move == :reject(book.id) and not (old self).has_reason_for(book.id) {
-      any it in stock { it.id == book.id and @refuses(it.identity()) }
+      any it in stock { it.id == book.id and @refuses(it.key()) }
     }
   }
 
@@ -192,7 +192,7 @@ fn Visit.reject(edit self, book: BookId) {
   @rejected.push(book)
 }
 
-fn Visit.reject_as(edit self, entry: BookId, book: Identity) {
+fn Visit.reject_as(edit self, entry: BookId, book: BookKey) {
   @reject(entry)
   if not @reasons.has(Reason { entry, book }) { @reasons.push(Reason { entry, book }) }
 }
