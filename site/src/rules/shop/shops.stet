@@ -1,12 +1,14 @@
 // All that the bookseller has entered. The changes that they can make are in this module's parts,
 // and no other code can write a shop's fields.
 import json { Json }
+import ../spelling/letters { letters_of }
 import ../spelling/names { are_alike, name_key }
 import ./books { Book, BookId }
 import ./merges { Merge, is_merged, stays_sound }
 import ./regulars { Card, has_given_up, has_loved, has_reader, has_signed, readers_of }
 import ./soundness {
-  fits, is_sound, is_sound_card, is_sound_list, is_stocked, passes_inspection, reuses_no_id,
+  are_distinct, fits, is_sound, is_sound_card, is_sound_list, is_stocked, passes_inspection,
+  reuses_no_id,
 }
 
 part shops/card_checks, shops/cards, shops/editions, shops/merging

@@ -6,10 +6,11 @@ fn two_books() -> Shop {
 }
 
 test "a card needs a name and a book, and can't contradict itself" {
-  expect card_problem(fixtures.card(" ? ", [1])) == :unsigned
-  expect card_problem(fixtures.card("Ann", [])) == :empty
-  expect card_problem(fixtures.card("Ann", [1, 2], [2])) == :contradictory
-  expect card_problem(fixtures.card("Ann", [], [2])) is none
+  shop = two_books()
+  expect shop.problem_filing(fixtures.card(" ? ", [1])) == :unsigned
+  expect shop.problem_filing(fixtures.card("Ann", [])) == :empty
+  expect shop.problem_filing(fixtures.card("Ann", [1, 2], [2])) == :contradictory
+  expect shop.problem_filing(fixtures.card("Ann", [], [2])) is none
 }
 
 test "a corrected card takes the place of the old one, and a removed card's id isn't used again" {

@@ -1,8 +1,8 @@
 // What has to be true of a shop, and the test of it for one that comes from outside.
-import ../spelling/names { is_signature }
+import ../spelling/names { name_key }
 import ./books { Book, BookId }
 import ./regulars { Card }
-import ./shops { Shop, Stack, highest_id, listing_problem }
+import ./shops { Shop, Stack, highest_id, is_fit_to_keep, once_passed_for_a_name }
 
 pub spec fn is_sound(shop: Shop) -> Bool {
   0 <= shop.last_id <= highest_id
@@ -28,7 +28,7 @@ pub spec fn have_own_ids(cards: [Card], last_id: Int) -> Bool {
 pub spec fn is_sound_card(card: Card, stock: [Book]) -> Bool {
   opaque  // Most proofs only pass this along, and are slowed by looking into names.
 
-  is_signature(card.reader)
+  (not name_key(card.reader).is_empty() or once_passed_for_a_name(card.reader))
     and not (card.loved.is_empty() and card.gave_up.is_empty())
     and (every book in card.loved { not card.gave_up.has(book) })
     and is_sound_list(card.loved, stock)
@@ -64,7 +64,7 @@ pub fn passes_inspection(shop: Shop) -> Bool {
   0 <= shop.last_id <= highest_id
     and inspect_books(shop.books, shop.last_id)
     and inspect_ids(shop.cards, shop.last_id)
-    and shop.cards.all(card => inspect_card(card, known))
+    and shop.cards.all(card => is_fit_to_keep(card, known))
 }
 
 // Whether the stack would keep a sound shop sound. It doesn't look for flaws that the shop already
@@ -76,13 +76,13 @@ pub fn fits(stack: Stack, shop: Shop) -> Bool {
     Int(book.id) == shop.last_id + 1 + i and not book.title.is_blank()
   })
     and every i, card in stack.cards {
-      card.id == shop.last_id + stack.books.size + 1 + i and inspect_card(card, known)
+      card.id == shop.last_id + stack.books.size + 1 + i and is_fit_to_keep(card, known)
     }
 }
 
 pub fn flawed_cards(shop: Shop) -> List<Card> {
   known = Set.of(shop.books.map(book => book.id))
-  shop.cards.filter(card => not inspect_card(card, known))
+  shop.cards.filter(card => not is_fit_to_keep(card, known))
 }
 
 fn inspect_books(stock: [Book], last_id: Int) -> Bool {
@@ -98,16 +98,7 @@ fn inspect_ids(cards: [Card], last_id: Int) -> Bool {
   are_distinct(cards.map(card => card.id)) and cards.all(card => 1 <= card.id <= last_id)
 }
 
-fn inspect_card(card: Card, known: Set<BookId>) -> Bool {
-  is_signature(card.reader)
-    and listing_problem(card) is none
-    and are_distinct(card.loved)
-    and card.loved.all(id => known.has(id))
-    and are_distinct(card.gave_up)
-    and card.gave_up.all(id => known.has(id))
-}
-
-fn are_distinct<T: Key + Copy>(items: [T]) -> Bool {
+pub fn are_distinct<T: Key + Copy>(items: [T]) -> Bool {
   claim result == every later, item in items {
     every earlier in 0..later { items[earlier] != item }
   }

@@ -6,12 +6,6 @@ import ./letters { as_seen, letters_of }
 // nobody signs two cards in quite the same way.
 pub fn name_key(name: Str) -> Text { letters_of(as_seen(name)) }
 
-// Whether a card that's already filed can have this name. An earlier version took an emoji alone
-// for one, if it had an unseen mark. All such cards count as one reader's.
-pub fn is_signature(name: Str) -> Bool {
-  not name_key(name).is_empty() or not letters_of(name).is_empty()
-}
-
 // Whether two names might be one person's. Their words have to pair off, in any order, each with
 // its equal or its initial.
 pub fn are_alike(name: Str, other: Str) -> Bool { pair_off(words_of(name), words_of(other)) }

@@ -3,6 +3,8 @@ part of shops
 
 pub fn Shop.other_cards_by(self, card: Card) -> List<Card> {
   reader = name_key(card.reader)
+
+  // A form with no name yet has the same empty key as an old card that's signed with an emoji.
   if reader.is_empty() { return [] }
   @cards.filter(other => other.id != card.id and name_key(other.reader) == reader)
 }
