@@ -13,7 +13,7 @@ live departures = storage.slot("departures", 0)
 // It changes in every tab when the customer leaves, so that their screens can start afresh.
 pub live number = @departures.value
 
-pub live visit = @saved.value.among(display.catalog)
+pub live visit = @saved.value.in_shop(display.catalog)
 pub live wanted = display.catalog.filter(book => not @visit.rejected.has(book.id))
 
 pub live trail_steps = steps_along(display.web, @visit.trail)
@@ -36,11 +36,11 @@ pub fn set_pace(stones: Int) { @pace = stones }
 pub fn make(move: Move) {
   if move is :start(_) | :set_familiar(_) | :set_daunting(_) { @pace = none }
   stock = copy display.catalog
-  @saved.change(it => it.make_among(stock, move))
+  @saved.change(it => it.make(stock, move))
 }
 
 // The desk calls this before a book is corrected or removed, while it can still be recognized.
-pub fn keep_rejections(stock: [Book]) { @saved.change(it => it.recognize(stock)) }
+pub fn keep_rejections(stock: [Book]) { @saved.change(it => it = it.in_shop(stock)) }
 
 pub fn carry_rejection(stock: [Book], merge: Merge) {
   @saved.change(it => it.follow_merge(stock, merge))

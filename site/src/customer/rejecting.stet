@@ -28,7 +28,7 @@ pub fn is_wanted(book: Book) -> Bool {
 }
 
 pub view RejectedPile() {
-  live pile = customer.visit.rejected.filter_map(id => display.book(id))
+  live pile = customer.visit.rejected.entries().filter_map(id => display.book(id))
 
   if not @pile.is_empty() {
     <section class="row pile" aria-label="Not for me">

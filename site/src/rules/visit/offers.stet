@@ -16,7 +16,7 @@ pub fn trail_of(links: Links, visit: Visit) -> List<BookId> {
     links.between(last, next) is none
   }
 
-  claim every book in visit.rejected { not result.has(book) }
+  claim every book in visit.rejected.entries() { not result.has(book) }
 
   match visit.trail.first() {
     some(first) if links.is_linked(first) =>
@@ -43,14 +43,14 @@ pub fn next_books(links: Links, visit: Visit) -> List<Suggestion> {
       == (is_near and not trail.has(book) and not visit.rejected.has(book))
   }
 
-  suggest(links, trail_of(links, visit), visit.rejected)
+  suggest(links, trail_of(links, visit), visit.rejected.entries())
 }
 
 pub fn paths_for(links: Links, visit: Visit) -> List<Path> {
   claim every path in result {
     visit.familiar is some(from)
       and visit.daunting is some(to)
-      and leads(path, links, from, to, visit.rejected)
+      and leads(path, links, from, to, visit.rejected.entries())
       and 1 <= path.steps.size <= 5
   }
 
@@ -64,13 +64,13 @@ pub fn paths_for(links: Links, visit: Visit) -> List<Path> {
   claim every route: List<Step> {
     if visit.familiar is some(from)
         and visit.daunting is some(to)
-        and is_crossing(route, links, from, to, visit.rejected) {
+        and is_crossing(route, links, from, to, visit.rejected.entries()) {
       result.last() is some(path) and strain_along(path.steps, links) <= strain_along(route, links)
     }
   }
 
   (some(from), some(to)) = (visit.familiar, visit.daunting) else return []
-  worth_offering(find_paths(links, from, to, visit.rejected))
+  worth_offering(find_paths(links, from, to, visit.rejected.entries()))
 }
 
 // Returns the path with that many stones if it's on offer, and otherwise the gentlest.
