@@ -7,6 +7,10 @@ limits site
   // The cards are for the bookseller. Every other screen gets only the counts that display offers.
   only site/src/desk/, site/src/display may use site/src/store.stet
 
+  // Changing or losing an entry mustn't lose a customer's rejection of it.
+  only site/src/desk/book_changes may use site/src/store.put_book, site/src/store.remove_book
+  only site/src/desk/book_changes may use site/src/store.merge_books, site/src/store.take_back
+
   // Only choosing a code at an open desk gets round the wait that wrong codes bring.
   only site/src/desk/founding may use site/src/desk/lock.keep_open
   only site/src/desk/founding may use site/src/desk/lock.forget_guesses

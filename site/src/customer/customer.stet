@@ -39,10 +39,10 @@ pub fn make(move: Move) {
   @saved.change(it => it.make(stock, move))
 }
 
-// The desk calls this before a book is corrected or removed, while it can still be recognized.
-pub fn keep_rejections(stock: [Book]) { @saved.change(it => it = it.in_shop(stock)) }
+// desk/book_changes.stet calls these two, and says why. `stock` has the unlinked books too.
+pub fn note_rejections(stock: [Book]) { @saved.change(it => it = it.in_shop(stock)) }
 
-pub fn carry_rejection(stock: [Book], merge: Merge) {
+pub fn follow_merge(stock: [Book], merge: Merge) {
   @saved.change(it => it.follow_merge(stock, merge))
 }
 

@@ -1,7 +1,6 @@
 // Adding a book to the shop, or correcting one.
 import icons { Icon }
 import widgets/dialog
-import ../customer/customer
 import ../parts/cover { Cover }
 import ../parts/drawings { drawing_of }
 import ../rules/shop/books { Book, BookId, Shelf }
@@ -9,6 +8,7 @@ import ../rules/shop/emblems { Emblem }
 import ../rules/shop/merges { Merge }
 import ../rules/shop/shops { unsaved }
 import ../store
+import ./book_changes
 import ./merging { MergeDialog }
 
 pub fn new_book(title: Str) -> Book {
@@ -25,8 +25,7 @@ pub view BookDialog(edit draft: Book, on.saved: BookId, on.merged: Merge, on.clo
   fn submit() {
     @has_tried = true
     if @problem is not none { return }
-    customer.keep_rejections(store.shop.books)
-    id = store.put_book(copy @tidy) else return
+    id = book_changes.put_book(copy @tidy) else return
     on.saved(id)
     on.close()
   }

@@ -2,12 +2,12 @@
 import widgets/combobox { Combobox }
 import widgets/dialog
 import widgets/toasts
-import ../customer/customer
 import ../rules/shop/books { Book, BookId }
 import ../rules/shop/merges { Merge }
 import ../rules/shop/shops { Shop }
 import ../rules/visit/browsing
 import ../store
+import ./book_changes
 
 // Drawing thousands of books would hold up every key that's typed.
 const most_shown = 100
@@ -91,12 +91,11 @@ fn confirm_merge(shop: Shop, merge: Merge) -> Bool {
 
 // Returns false if the shop refuses it. A toast can outlast the desk, so it never names a book.
 fn merge_books(seen: Shop, merge: Merge) -> Bool {
-  if not store.merge_books(seen, merge) {
+  if not book_changes.merge_books(seen, merge) {
     toasts.show("The shop has just changed in another tab, so nothing was merged.", kind: :error)
     return false
   }
 
-  customer.carry_rejection(seen.books, merge)
   if store.is_saved { toasts.show("The two entries are merged.", kind: :success) }
   true
 }

@@ -1,11 +1,11 @@
 // Every book that the shop knows of, including those that customers can't see yet.
 import fields
 import extra/data_table { DataTable, actions_column, column }
-import ../customer/customer
 import ../display
 import ../rules/shop/books { Book, BookId }
 import ../rules/shop/regulars { gather }
 import ../store
+import ./book_changes
 import ./book_form { new_book }
 import ./row_buttons { RowButtons }
 
@@ -44,10 +44,7 @@ pub view Stock(on.open: Book) {
           name={row.title}
           can_remove={row.loved + row.gave_up == 0}
           on.correct={on.open(store.shop.book(BookId(row.id)) else return)}
-          on.remove={
-            customer.keep_rejections(store.shop.books)
-            store.remove_book(BookId(row.id))
-          }
+          on.remove={book_changes.remove_book(BookId(row.id))}
         />
       } else {
         {@table.cell_text(row, field)}

@@ -3,6 +3,7 @@ import widgets/dialog
 import widgets/toasts
 import ../rules/shop/shops { Filing, Shop }
 import ../store
+import ./book_changes
 
 // It's kept here, so that it's still there after the desk has locked.
 var latest: Filing? = none
@@ -40,7 +41,7 @@ view Offer(filing: Filing) {
       is_destructive: true,
     )
 
-    if is_sure and not store.take_back(seen) {
+    if is_sure and not book_changes.take_back(seen) {
       toasts.show("The shop has just changed in another tab, so the stack stays.", kind: :error)
     }
 
