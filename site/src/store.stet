@@ -20,12 +20,7 @@ pub live is_damaged = @saved.is_unreadable or @shop.is_stand_in()
 pub live is_saved = not @saved.has_failed
 
 // Returns false if the saved shop is no longer the one that was seen.
-pub fn replace_shop(seen: Shop, next: Shop) -> Bool {
-  save(it => {
-    it = it.replaced(seen, next) else return false
-    true
-  })
-}
+pub fn replace_shop(seen: Shop, next: Shop) -> Bool { swap(it => it.replaced(seen, next)) }
 
 pub fn rename(name: Str, code: Str) -> Bool { change(it => it.rename(name, code)) is not none }
 
@@ -48,11 +43,16 @@ pub fn put_stack(seen: Shop, stack: Stack) -> Bool {
 }
 
 // Returns false if the saved shop has changed since that stack was filed.
-pub fn take_back(filing: Filing) -> Bool {
-  save(it => {
-    it = it.taken_back(filing) else return false
+pub fn take_back(filing: Filing) -> Bool { swap(it => it.taken_back(filing)) }
+
+// For a rule that returns another shop to take this one's place, or none to refuse.
+fn swap(make: pure fn(Shop) -> Shop?) -> Bool {
+  is_swapped = change(it => {
+    it = make(it) else return false
     true
   })
+
+  is_swapped else false
 }
 
 // A tab that has slept may not know that the shop was replaced. Its change is then refused, with
