@@ -11,6 +11,9 @@ limits site
   only site/src/desk/book_changes may use site/src/store.put_book, site/src/store.remove_book
   only site/src/desk/book_changes may use site/src/store.merge_books, site/src/store.take_back
 
+  // A question at the desk has to end with the lock, which confirming sees to.
+  only site/src/desk/confirming, site/src/customer/ may use widgets/dialog.confirm
+
   // Only choosing a code at an open desk gets round the wait that wrong codes bring.
   only site/src/desk/founding may use site/src/desk/lock.keep_open
   only site/src/desk/founding may use site/src/desk/lock.forget_guesses

@@ -1,7 +1,6 @@
 // Looking after the shop as a whole.
 import browser
 import uploads
-import widgets/dialog
 import widgets/toasts
 import ../display
 import ../rules/shop/backups
@@ -9,19 +8,12 @@ import ../rules/shop/shops { Shop }
 import ../rules/shop/soundness { flawed_cards, passes_inspection }
 import ../sample/sample
 import ../store
+import ./confirming { Confirm }
 import ./founding { ShopDialog, move_to }
 
 pub view BackRoom() {
   var is_renaming = false
   var replacement: Shop? = none
-
-  task ask_before_replacing {
-    run while @replacement is not none
-
-    (seen, next) = (copy store.shop, copy (@replacement else return))
-    if await confirm_move(next) { _ = move_to(seen, next) }
-    @replacement = none
-  }
 
   action open_backup(file: File) {
     restart if running
@@ -75,6 +67,30 @@ pub view BackRoom() {
     </li>
   </ul>
   if @is_renaming { <ShopDialog on.close={@is_renaming = false}/> }
+  if @replacement is some(shop) {
+    <ReplaceQuestion replacement={shop} on.close={@replacement = none}/>
+  }
+}
+
+view ReplaceQuestion(replacement: Shop, on.close) {
+  // The answer is about these two as they are now, whatever changes while it's awaited.
+  var seen = store.shop
+  var next = replacement
+
+  fn answer(is_sure: Bool) {
+    if is_sure { _ = move_to(@seen, @next) }
+    on.close()
+  }
+
+  lost = @seen.cards.size.with_noun("card", "cards")
+  gained = if @next.code is none { "the sample" } else { "the backup's {@next.cards.size}" }
+
+  <Confirm
+    question="Replace this shop's {lost} with {gained}?"
+    detail="This can't be undone."
+    accept="Replace"
+    on.answer={answer(value)}
+  />
 }
 
 view FlawWarning() {
@@ -86,16 +102,4 @@ view FlawWarning() {
       " Correct these readers' cards, and file them again: {@readers.join(", ")}."
     }
   </p>
-}
-
-fn confirm_move(shop: Shop) -> Bool {
-  lost = store.shop.cards.size.with_noun("card", "cards")
-  gained = if shop.code is none { "the sample" } else { "the backup's {shop.cards.size}" }
-  question = "Replace this shop's {lost} with {gained}?"
-  await dialog.confirm(
-    question,
-    detail: "This can't be undone.",
-    accept: "Replace",
-    is_destructive: true,
-  )
 }

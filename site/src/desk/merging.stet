@@ -8,29 +8,29 @@ import ../rules/shop/shops { Shop }
 import ../rules/visit/browsing
 import ../store
 import ./book_changes
+import ./confirming { Confirm }
 
 // Drawing thousands of books would hold up every key that's typed.
 const most_shown = 100
 
+// The two entries, and the shop as it was when the bookseller picked the one to keep.
+data Proposal { seen: Shop, gone: Book, kept: Book }
+
 // Has the bookseller pick the entry to keep, and then asks whether they're sure.
 pub view MergeDialog(gone: BookId, on.merged: Merge, on.close) {
-  var kept: BookId? = none
+  var proposal: Proposal? = none
 
-  // A task ends with its view, so the question doesn't wait for whoever unlocks the desk next.
-  task ask {
-    run while @kept is not none
-
-    (seen, merge) = (copy store.shop, Merge { gone, kept: @kept else return })
-    if await confirm_merge(seen, merge) and merge_books(seen, merge) { await on.merged(merge) }
-    await on.close()
-  }
-
-  if @kept is none {
+  if @proposal is some(it) {
+    <MergeQuestion proposal={it} on.merged={on.merged(value)} on.close={on.close()}/>
+  } else {
     <dialog.AlertDialog class="merging" aria-label="Merge into another book" on.close={on.close()}>
       <div class="stack">
         <h2>"Merge into another book"</h2>
         if store.shop.book(gone) is some(book) {
-          <Picker gone={book} on.pick={@kept = value}/>
+          <Picker
+            gone={book}
+            on.pick={@proposal = Proposal { seen: store.shop, gone: book, kept: value }}
+          />
         } else {
           <p class="danger" role="alert">"Another tab has taken this entry out of the shop."</p>
         }
@@ -42,7 +42,7 @@ pub view MergeDialog(gone: BookId, on.merged: Merge, on.close) {
   }
 }
 
-view Picker(gone: Book, on.pick: BookId) {
+view Picker(gone: Book, on.pick: Book) {
   var typed = ""
   live others = store.shop.books.filter(it => it.id != gone.id)
   live found = browsing.search(@others, @typed)
@@ -61,7 +61,7 @@ view Picker(gone: Book, on.pick: BookId) {
     mode={:always_open}
     no_options="No other book has that name."
     on.input={@typed = value}
-    on.pick={on.pick(value.id)}
+    on.pick={on.pick(value)}
   >
     view row(book) {
       <span>{book.title} " " <small class="muted">{book.author}</small></span>
@@ -72,21 +72,31 @@ view Picker(gone: Book, on.pick: BookId) {
   }
 }
 
+view MergeQuestion(proposal: Proposal, on.merged: Merge, on.close) {
+  live merge = Merge { gone: proposal.gone.id, kept: proposal.kept.id }
+
+  fn answer(is_sure: Bool) {
+    if is_sure and merge_books(proposal.seen, copy @merge) { on.merged(@merge) }
+    on.close()
+  }
+
+  (gone, kept) = (described(proposal.gone), described(proposal.kept))
+  cards = proposal.seen.cards.count(card => @merge.affects(card)).with_noun("card", "cards")
+
+  <Confirm
+    question="Merge {gone} into {kept}?"
+    detail={
+      "The entry that goes is {gone}, which is on {cards}. "
+        + "{kept} is kept, and takes its place. This can't be undone."
+    }
+    accept="Merge"
+    on.answer={answer(value)}
+  />
+}
+
 // Two entries can differ in nothing but their authors.
 fn described(book: Book) -> Text {
   if book.author.is_empty() { "“{book.title}”" } else { "“{book.title}” by {book.author}" }
-}
-
-fn confirm_merge(shop: Shop, merge: Merge) -> Bool {
-  (some(gone), some(kept)) = (shop.book(merge.gone), shop.book(merge.kept)) else return false
-  cards = shop.cards.count(card => merge.affects(card)).with_noun("card", "cards")
-  await dialog.confirm(
-    "Merge {described(gone)} into {described(kept)}?",
-    detail: "The entry that goes is {described(gone)}, which is on {cards}. "
-      + "{described(kept)} is kept, and takes its place. This can't be undone.",
-    accept: "Merge",
-    is_destructive: true,
-  )
 }
 
 // Returns false if the shop refuses it. A toast can outlast the desk, so it never names a book.

@@ -1,17 +1,13 @@
 // The two buttons at the end of a table's row.
 import icons { Icon }
-import widgets/dialog
+import ./confirming { Confirm }
 
 pub view RowButtons(name: Str, can_remove: Bool = true, on.correct, on.remove) {
   var is_asking = false
 
-  // A task ends with its view, so the question doesn't wait for whoever unlocks the desk next.
-  task ask {
-    run while @is_asking
-
-    is_sure = await dialog.confirm("Remove {name}?", accept: "Remove", is_destructive: true)
-    if is_sure { await on.remove() }
+  fn answer(is_sure: Bool) {
     @is_asking = false
+    if is_sure { on.remove() }
   }
 
   <span class="row-buttons">
@@ -34,4 +30,7 @@ pub view RowButtons(name: Str, can_remove: Bool = true, on.correct, on.remove) {
       </button>
     }
   </span>
+  if @is_asking {
+    <Confirm question="Remove {name}?" accept="Remove" on.answer={answer(value)}/>
+  }
 }

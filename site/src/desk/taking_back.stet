@@ -1,9 +1,9 @@
 // Undoing the stack that was last filed, for as long as nothing else would be undone with it.
-import widgets/dialog
 import widgets/toasts
 import ../rules/shop/shops { Filing, Shop }
 import ../store
 import ./book_changes
+import ./confirming { Confirm }
 
 // It's kept here, so that it's still there after the desk has locked.
 var latest: Filing? = none
@@ -29,27 +29,23 @@ view Offer(filing: Filing) {
   live cards = (filing.after.cards.size - filing.before.cards.size).with_noun("card", "cards")
   live books = (filing.after.books.size - filing.before.books.size).with_noun("book", "books")
 
-  // A task ends with its view, so the question doesn't wait for whoever unlocks the desk next.
-  task ask {
-    run while @is_asking
-
-    seen = copy filing
-    is_sure = await dialog.confirm(
-      "Take back the stack's {@cards} and {@books}?",
-      detail: "The books and cards will be as they were before it was filed.",
-      accept: "Take it back",
-      is_destructive: true,
-    )
-
-    if is_sure and not book_changes.take_back(seen) {
+  fn answer(is_sure: Bool) {
+    @is_asking = false
+    if is_sure and not book_changes.take_back(filing) {
       toasts.show("The shop has just changed in another tab, so the stack stays.", kind: :error)
     }
-
-    @is_asking = false
   }
 
   <div class="row">
     <p>"The last stack added {@cards} and {@books}."</p>
     <button class="small" on.click={@is_asking = true}>"Take back the stack"</button>
   </div>
+  if @is_asking {
+    <Confirm
+      question="Take back the stack's {@cards} and {@books}?"
+      detail="The books and cards will be as they were before it was filed."
+      accept="Take it back"
+      on.answer={answer(value)}
+    />
+  }
 }
