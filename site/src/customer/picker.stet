@@ -1,11 +1,10 @@
 // A field that finds a book by its title or its author.
 import widgets/combobox { Combobox }
 import ../display
+import ../parts/matches { Match, most_matches }
 import ../rules/shop/books { Book, BookId }
 import ../rules/visit/browsing
 import ./rejecting { is_wanted }
-
-const most_matches = 40
 
 pub view BookPicker(label: Str, placeholder: Str, on.pick: BookId) {
   var typed = ""
@@ -29,7 +28,7 @@ pub view BookPicker(label: Str, placeholder: Str, on.pick: BookId) {
     on.pick={choose(value)}
   >
     view row(book) {
-      <span>{book.title} " " <small class="muted">{book.author}</small></span>
+      <Match title={book.title} author={book.author}/>
     }
   </Combobox>
 }

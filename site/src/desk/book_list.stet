@@ -1,10 +1,9 @@
 // A field for one of a card's two lists.
 import widgets/combobox { MultiSelect, Option }
+import ../parts/matches { Match, most_matches }
 import ../rules/shop/books { Book, BookId }
 import ../rules/visit/browsing
 import ../store
-
-const most_matches = 40
 
 // `typed` is what's in the field and hasn't yet been picked. `on.new_title` asks for a book that
 // the shop doesn't have.
@@ -28,9 +27,7 @@ pub view BookList(label: Str, edit listed: List<BookId>, edit typed: Text, on.ne
     >
       view row(option) {
         if id_in(option) is some(id) {
-          <span>
-            {option.label} " " <small class="muted">{store.shop.book(id)?.author else ""}</small>
-          </span>
+          <Match title={option.label} author={store.shop.book(id)?.author else ""}/>
         } else {
           <em>"Add “{option.label}” as a new book"</em>
         }

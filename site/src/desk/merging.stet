@@ -2,6 +2,7 @@
 import widgets/combobox { Combobox }
 import widgets/dialog
 import widgets/toasts
+import ../parts/matches { Match }
 import ../rules/shop/books { Book, BookId }
 import ../rules/shop/merges { Merge }
 import ../rules/shop/shops { Shop }
@@ -64,7 +65,7 @@ view Picker(gone: Book, on.pick: Book) {
     on.pick={on.pick(value)}
   >
     view row(book) {
-      <span>{book.title} " " <small class="muted">{book.author}</small></span>
+      <Match title={book.title} author={book.author}/>
     }
   </Combobox>
   if @found.size > most_shown {
