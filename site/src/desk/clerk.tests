@@ -92,8 +92,9 @@ pub fn type_new_code(tab: BrowserTab, code: Str) {
   for field in ["Desk code", "The code again"] { tab.type(field, code) }
 }
 
-pub fn found_shop(tab: BrowserTab) {
+pub fn found_shop(tab: BrowserTab, keeps_books: Bool = true) {
   tab.click("Start your own shop")
+  if not keeps_books { tab.click("Keep the sample's list of books") }
   tab.type("Shop's name", "Owl")
   type_new_code(tab, "4321")
   tab.click("Open the shop")

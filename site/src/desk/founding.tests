@@ -3,7 +3,10 @@ import test_tabs { BrowserTab, css, open_tab }
 import ../rules/fixtures { shop_of }
 import ../rules/shop/backups
 import ../small_shop { locked_books, open_shop, pick, saved_shop }
-import ./clerk { choose_file, enter_card, open_desk, totals, type_new_code, unlock }
+import ./clerk {
+  choose_file, enter_card, figures, found_shop, open_desk, preview_stack, totals, type_new_code,
+  unlock,
+}
 import ./jobs { Job, begin, changing_jobs, finish, tiny_shop }
 
 with test_tabs
@@ -49,6 +52,25 @@ test "a shop can start with no books, and a half-written card doesn't come with 
   type_new_code(tab, "4321")
   tab.click("Open the shop")
   expect totals(tab) == ["0", "0", "0 of 0", "0"] and tab.value("Reader's name") == ""
+}
+
+test "the first stack in README.md makes a link, as it says" {
+  tab = open_tab("/")
+  tab.click("Bookseller")
+  found_shop(tab, keeps_books: false)
+  preview_stack(tab, """
+    Ann Orr | Emma | Jane Austen
+            | Kim  | Rudyard Kipling
+    Bo Chan | Emma
+            | Kim
+    Cy Diaz | Emma
+            | Kim
+    """)
+
+  expect figures(tab) == ["3", "0", "3", "1", "2"]
+  for label in ["File the stack", "Wander", "Start from Emma"] { tab.click(label) }
+
+  expect tab.texts(css(".next-book h3, .readers")) == ["Kim", "3 readers loved both"]
 }
 
 fn two_desks() -> (BrowserTab, BrowserTab) {
