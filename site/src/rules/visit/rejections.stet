@@ -152,6 +152,12 @@ pub fn Rejections.without(self, chosen: BookId) -> Rejections {
       kept.has(it) == (@has(it) and not _rest.has(it) and not @goes_with(it, chosen))
     }
 
+    invariant every it, noted in kept.by_entry {
+      every book: BookKey {
+        noted.has(book) == (@has_entry_as(it, book) and not forgiven.has(book))
+      }
+    }
+
     left = books.difference(forgiven)
     is_same_book = books.size > 0 and left.size == 0
     if entry == chosen or is_same_book { continue }
